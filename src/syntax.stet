@@ -1,0 +1,230 @@
+// The statements of the language, and their parser. Each statement is one line.
+import ./ratio { Ratio }
+import ./source { Mark, Mistake, Mistakes }
+import ./tokens { Token }
+import ./units
+
+pub data Name { text: Text, mark: Mark }
+
+pub data Expression { form: Form, mark: Mark }
+
+pub type Form =
+  | number(Ratio, unit: Name?)
+  | name(Text)
+  | negated(Expression)
+  | call(Function, List<Expression>)
+  // A list and not a tree, so that a long sum doesn't nest deeply.
+  | chain(Expression, List<Step>)
+
+pub data Step { operator: Operator, operand: Expression }
+
+// Operators of a higher level bind more tightly, and those of one level go from left to right.
+pub table Operator | text: Str | level: Int {
+  plus             | "+"       | 0
+  minus            | "-"       | 0
+  times            | "*"       | 1
+  over             | "/"       | 1
+}
+
+const highest_level = 1
+
+pub table Function | argument_count: Size | usage: Str {
+  round_up         | 2                    | "round_up(QUANTITY, STEP)"
+}
+
+pub type Places = Int where 0 <= it <= 12
+
+pub data Print { label: Text, value: Expression, unit: Name?, places: Places? }
+
+pub type Statement = define(Name, Expression) | print(Print)
+
+pub data Program { statements: List<Statement> = [] }
+
+const reserved_words: List<Text> = ["as", "places"]
+
+type Parser { text: Str, tokens: List<Token>, at: Size = 0 }
+
+// Looks ahead without consuming anything. Past the line's end there are only `end` tokens.
+fn Parser.peek(self, ahead: Size = 0) -> read Token { @tokens[min(@at + ahead, @tokens.size - 1)] }
+
+fn Parser.advance(edit self) -> Token {
+  @at += 1
+  @tokens[@at - 1]
+}
+
+fn Parser.eat(edit self, text: Str) -> Bool {
+  if @peek().text != text { return false }
+  @at += 1
+  true
+}
+
+// Extends a mark over all that has been consumed since.
+fn Parser.since(self, first: Mark) -> Mark { first.through(@tokens[@at - 1].mark) }
+
+fn Parser.expected(self, what: Str) -> Mistake {
+  token = @peek()
+  found = if token.kind is :end { "the line ends here" } else { "found `{token.text}`" }
+  token.mark.mistake("expected {what}, but {found}")
+}
+
+fn Parser.insist_on(edit self, text: Str) {
+  if not @eat(text) { fail @expected("`{text}`") }
+}
+
+fn is_reserved(word: Str) -> Bool { reserved_words.any(reserved => reserved == word) }
+
+fn Parser.name(edit self, what: Str) -> Name {
+  if @peek().kind is not :word or is_reserved(@peek().text) { fail @expected(what) }
+  token = @advance()
+  Name { text: token.text, mark: token.mark }
+}
+
+// No value may have a unit's name, so a `/` that's followed by a unit is always part of the unit.
+fn Parser.unit(edit self) -> Name {
+  if not units.is_unit(@peek().text) {
+    fail @expected("a unit such as ft, in, yd2, m3, ton or lb/ft3")
+  }
+
+  first = @advance()
+  var text = copy first.text
+  while @peek().text == "/" and units.is_unit(@peek(1).text) {
+    @insist_on("/")
+    text.add("/{@advance().text}")
+  }
+
+  Name { text, mark: @since(first.mark) }
+}
+
+fn Parser.number(edit self) -> Form {
+  // `area * 1/2 in` would divide by two inches, which is never what the writer meant.
+  if @peek(1).text == "/" and @peek(2).kind is :number and units.is_unit(@peek(3).text) {
+    fail @peek().mark
+      .through(@peek(3).mark)
+      .mistake("a fraction with a unit could be read two ways: write a decimal, as in 0.5 in")
+  }
+
+  token = @advance()
+  amount = ratio.parse(token.text) else fail token.mark.mistake("`{token.text}` isn't a number")
+  next = @peek()
+  continues = is_reserved(next.text) or Operator.all.any(operator => operator.text == next.text)
+  has_unit = next.text == "%" or (next.kind is :word and not continues)
+  :number(amount, if has_unit { @unit() } else { none })
+}
+
+fn Parser.call(edit self, name: Name) -> Form {
+  function = Function.from_name(name.text) else {
+    known = Function.all.map(function => function.name).join(", ")
+    fail name.mark.mistake("there's no function `{name.text}`. The functions are {known}")
+  }
+
+  var arguments: List<Expression> = [@expression()]
+  while @eat(",") { arguments.push(@expression()) }
+  @insist_on(")")
+  if arguments.size != function.argument_count {
+    fail @since(name.mark).mistake("this is written {function.usage}")
+  }
+
+  :call(function, arguments)
+}
+
+fn Parser.operand(edit self) -> Expression {
+  max_depth 200
+
+  first = @peek().mark
+  form: Form = if @eat("-") {
+    :negated(@operand())
+  } else if @eat("(") {
+    inner = @expression()
+    @insist_on(")")
+    inner.form
+  } else if @peek().kind is :number {
+    @number()
+  } else {
+    name = @name("a value")
+    if units.is_unit(name.text) {
+      fail name.mark.mistake("`{name.text}` is a unit, so it needs a number before it")
+    }
+
+    if @eat("(") { @call(name) } else { :name(name.text) }
+  }
+
+  Expression { form, mark: @since(first) }
+}
+
+fn Parser.expression(edit self, level: Int = 0) -> Expression {
+  if level > highest_level { return @operand() }
+
+  first = @expression(level + 1)
+  var steps = List<Step>()
+  loop {
+    operator =
+      Operator.all.first_where(one => one.level == level and one.text == @peek().text) else break
+    @insist_on(operator.text)
+    steps.push(Step { operator, operand: @expression(level + 1) })
+  }
+
+  if steps.is_empty() { return first }
+  Expression { mark: @since(first.mark), form: :chain(first, steps) }
+}
+
+fn Parser.definition(edit self) -> Statement {
+  name = @name("a name for the value")
+  if units.is_unit(name.text) {
+    fail name.mark.mistake("`{name.text}` is a unit, so it can't be a value's name")
+  }
+
+  @insist_on("=")
+  :define(name, @expression())
+}
+
+fn Parser.places(edit self) -> Places {
+  if @peek().text.to_int() is some(count) and Places.of(count) is some(places) {
+    _ = @advance()
+    return places
+  }
+
+  fail @expected("a number of decimal places from 0 to 12")
+}
+
+fn Parser.print(edit self) -> Print {
+  quoted: Text? = if @peek().kind is :label { @advance().text } else { none }
+  value = @expression()
+  unit: Name? = if @eat("as") { @unit() } else { none }
+  places: Places? = if @eat("places") { @places() } else { none }
+  label = if quoted is some(text) {
+    text.trim_chars("\"")
+  } else {
+    @text[value.mark.start..value.mark.end]
+  }
+
+  Print { label, value, unit, places }
+}
+
+fn Program.add_line(edit self, text: Str, line: Size) {
+  var parser = Parser { text, tokens: tokens.split(text, line) }
+  if parser.eat("let") {
+    @statements.push(parser.definition())
+  } else if parser.eat("print") {
+    @statements.push(:print(parser.print()))
+  } else if parser.peek().kind is not :end {
+    fail parser.expected("`let` or `print`")
+  }
+
+  if parser.peek().kind is not :end { fail parser.expected("the end of the line") }
+}
+
+// Fails with the first mistake of each line that has one.
+pub fn parse(lines: [Text]) -> Program {
+  var program = Program {}, found = List<Mistake>()
+  for line, text in lines {
+    program.add_line(text, line) catch e {
+      found.push(match e {
+        Mistake(mistake) => mistake
+        TooDeep(_) => Mark { line, start: 0, end: text.size }.mistake("this nests too deeply")
+      })
+    }
+  }
+
+  if not found.is_empty() { fail Mistakes { found } }
+  program
+}

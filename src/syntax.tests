@@ -1,0 +1,60 @@
+// Writes an expression with all of its grouping made plain.
+fn Expression.grouped(self) -> Text {
+  match @form {
+    :number(amount, unit) => "{amount.to_fixed(0)}{unit?.text else ""}"
+    :name(text) => text
+    :negated(inner) => "-{inner.grouped()}"
+    :call(function, arguments) =>
+      "{function.name}[{arguments.map(one => one.grouped()).join(", ")}]"
+    :chain(first, steps) => "({first.grouped()}{steps.map(step => " {step.operator.text} {step.operand.grouped()}").join("")})"
+  }
+}
+
+// Returns how a `let` line's value is grouped, or else the line's mistake.
+fn reading(line: Str) -> Text {
+  program = parse([line]) catch e { return e.found[0].message }
+  :define(_, value) = program.statements[0] else return "print"
+  value.grouped()
+}
+
+test "operators group as in arithmetic" {
+  expect reading("let x = a - b * -c / d + e") == "(a - (b * -c / d) + e)"
+  expect reading("let x = (a + b) * round_up(c, 5 ton)") == "((a + b) * round_up[c, 5ton])"
+}
+
+test "a unit belongs to the number before it" {
+  expect reading("let x = 110 lb/yd2/in / depth / 2 ft") == "(110lb/yd2/in / depth / 2ft)"
+  expect reading("let x = 5%") == "5%"
+}
+
+test "each mistake in a line is explained" {
+  for (line, message) in [
+    ("let x = 2 feet", "expected a unit such as ft, in, yd2, m3, ton or lb/ft3, but found `feet`"),
+    ("let x = (1", "expected `)`, but the line ends here"),
+    ("let x = 1,200 ft", "expected the end of the line, but found `,`"),
+    ("let x = 1.2.3", "`1.2.3` isn't a number"),
+    ("let x = ft", "`ft` is a unit, so it needs a number before it"),
+    ("let t = 2 in", "`t` is a unit, so it can't be a value's name"),
+    ("let as = 1", "expected a name for the value, but found `as`"),
+    ("let x = round_up(1)", "this is written round_up(QUANTITY, STEP)"),
+    (
+      "let x = a * 1/2 in",
+      "a fraction with a unit could be read two ways: write a decimal, as in 0.5 in",
+    ),
+    ("print 1 places 13", "expected a number of decimal places from 0 to 12, but found `13`"),
+  ] {
+    expect reading(line) == message
+  }
+
+  expect reading("print {each("(", "-").repeat(300)}") == "this nests too deeply"
+}
+
+test "every faulty line is reported, and comments and blank lines are skipped" {
+  expect parse(["", "  # note", "print 1 # one"]).statements.size == 1
+  _ = parse(["let", "print 1", "oops"]) catch e {
+    expect e.found.map(mistake => mistake.mark.line) == [0, 2]
+    return
+  }
+
+  expect false
+}
