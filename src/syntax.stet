@@ -1,15 +1,23 @@
 // The statements of the language, and their parser. Each statement is one line.
+import ./notation { Notation }
 import ./ratio { Ratio }
+import ./road { Station }
 import ./source { Mark, Mistake, Mistakes }
 import ./tokens { Token }
-import ./units
+import ./units { System }
 
 pub data Name { text: Text, mark: Mark }
+
+pub data StationLiteral { station: Station, notation: Notation, mark: Mark }
+
+// A station, and the breaks that it's said to lie after and before.
+pub data QualifiedStation { literal: StationLiteral, after: Name?, before: Name? }
 
 pub data Expression { form: Form, mark: Mark }
 
 pub type Form =
   | number(Ratio, unit: Name?)
+  | station(QualifiedStation)
   | name(Text)
   | negated(Expression)
   | call(Function, List<Expression>)
@@ -38,9 +46,18 @@ pub data Print { label: Text, value: Expression, unit: Name?, places: Places? }
 
 pub type Statement = define(Name, Expression) | print(Print)
 
-pub data Program { statements: List<Statement> = [] }
+pub data RoadLine { first: StationLiteral, last: StationLiteral, system: System, mark: Mark }
 
-const reserved_words: List<Text> = ["as", "places"]
+pub data BreakLine { name: Name, back: StationLiteral, ahead: StationLiteral, mark: Mark }
+
+// The road and its breaks are kept apart from the statements, since they apply to the whole file.
+pub data Program {
+  road: RoadLine? = none,
+  breaks: List<BreakLine> = [],
+  statements: List<Statement> = [],
+}
+
+const reserved_words: List<Text> = ["after", "as", "before", "places", "to"]
 
 type Parser { text: Str, tokens: List<Token>, at: Size = 0 }
 
@@ -111,6 +128,40 @@ fn Parser.number(edit self) -> Form {
   :number(amount, if has_unit { @unit() } else { none })
 }
 
+fn Parser.is_at_station(self) -> Bool {
+  @peek().kind is :station or (@peek().text == "-" and @peek(1).kind is :station)
+}
+
+fn Parser.station(edit self) -> StationLiteral {
+  if not @is_at_station() { fail @expected("a station such as 12+50") }
+
+  first = @peek().mark
+  is_negative = @eat("-")
+  token = @advance()
+  written = notation.parse(token.text) catch e { fail token.mark.mistake(e.message) }
+  station = if is_negative { -written.station } else { written.station }
+  StationLiteral { station, notation: written.notation, mark: @since(first) }
+}
+
+fn Parser.qualified_station(edit self) -> QualifiedStation {
+  var place = QualifiedStation { literal: @station(), after: none, before: none }
+  if units.is_unit(@peek().text) {
+    fail place.literal.mark.mistake(
+      "this is a station, so it takes no unit. To add, put spaces around the +"
+    )
+  }
+
+  loop {
+    if place.after is none and @eat("after") {
+      place.after = @name("a break's name")
+    } else if place.before is none and @eat("before") {
+      place.before = @name("a break's name")
+    } else {
+      return place
+    }
+  }
+}
+
 fn Parser.call(edit self, name: Name) -> Form {
   function = Function.from_name(name.text) else {
     known = Function.all.map(function => function.name).join(", ")
@@ -131,7 +182,9 @@ fn Parser.operand(edit self) -> Expression {
   max_depth 200
 
   first = @peek().mark
-  form: Form = if @eat("-") {
+  form: Form = if @is_at_station() {
+    :station(@qualified_station())
+  } else if @eat("-") {
     :negated(@operand())
   } else if @eat("(") {
     inner = @expression()
@@ -200,14 +253,48 @@ fn Parser.print(edit self) -> Print {
   Print { label, value, unit, places }
 }
 
+fn Parser.road_line(edit self) -> RoadLine {
+  first = @station()
+  @insist_on("to")
+  last = @station()
+  if not @eat("in") { fail @expected("`in ft` or `in m`") }
+  system =
+    System.all.first_where(one => one.length == @peek().text) else fail @expected("`ft` or `m`")
+  @insist_on(system.length)
+  RoadLine { first, last, system, mark: @since(@tokens[0].mark) }
+}
+
+// Plans list a break's stations in either order, so the file has to say which is which.
+fn Parser.break_line(edit self) -> BreakLine {
+  name = @name("a name for the break")
+  @insist_on(":")
+  back = @station()
+  @insist_on("back")
+  @insist_on("=")
+  ahead = @station()
+  @insist_on("ahead")
+  BreakLine { name, back, ahead, mark: @since(@tokens[0].mark) }
+}
+
 fn Program.add_line(edit self, text: Str, line: Size) {
   var parser = Parser { text, tokens: tokens.split(text, line) }
-  if parser.eat("let") {
+  if parser.eat("road") {
+    road_line = parser.road_line()
+    if @road is some(earlier) {
+      fail road_line.mark.mistake(
+        "a file has one road, and line {earlier.mark.line_number()} declares it"
+      )
+    }
+
+    @road = road_line
+  } else if parser.eat("break") {
+    @breaks.push(parser.break_line())
+  } else if parser.eat("let") {
     @statements.push(parser.definition())
   } else if parser.eat("print") {
     @statements.push(:print(parser.print()))
   } else if parser.peek().kind is not :end {
-    fail parser.expected("`let` or `print`")
+    fail parser.expected("`road`, `break`, `let` or `print`")
   }
 
   if parser.peek().kind is not :end { fail parser.expected("the end of the line") }

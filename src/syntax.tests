@@ -2,6 +2,7 @@
 fn Expression.grouped(self) -> Text {
   match @form {
     :number(amount, unit) => "{amount.to_fixed(0)}{unit?.text else ""}"
+    :station(place) => "{place.literal.notation.write(place.literal.station)}<{place.after?.text else ""}|{place.before?.text else ""}>"
     :name(text) => text
     :negated(inner) => "-{inner.grouped()}"
     :call(function, arguments) =>
@@ -27,6 +28,18 @@ test "a unit belongs to the number before it" {
   expect reading("let x = 5%") == "5%"
 }
 
+test "a station takes its sign and its qualifiers" {
+  expect reading("let x = 1+00 before b after a - -0+50") == "(1+00<a|b> - -0+50<|>)"
+  expect reading("let x = 2+00 -1+00") == "(2+00<|> - 1+00<|>)"
+}
+
+test "the road and its breaks may stand anywhere" {
+  program = parse(["break creek: 1+200 back = 1+500 ahead", "print 1", "road 0+000 to 2+000 in m"])
+  expect program.road?.system == :metric
+  expect program.breaks.map(one => (one.back.station, one.ahead.station))
+    == [(1_200_000_000, 1_500_000_000)]
+}
+
 test "each mistake in a line is explained" {
   for (line, message) in [
     ("let x = 2 feet", "expected a unit such as ft, in, yd2, m3, ton or lb/ft3, but found `feet`"),
@@ -41,6 +54,11 @@ test "each mistake in a line is explained" {
       "let x = a * 1/2 in",
       "a fraction with a unit could be read two ways: write a decimal, as in 0.5 in",
     ),
+    ("print 12+50 ft", "this is a station, so it takes no unit. To add, put spaces around the +"),
+    ("print 12+50 after", "expected a break's name, but the line ends here"),
+    ("road 0+00 to 9+00", "expected `in ft` or `in m`, but the line ends here"),
+    ("road 0+00 to 9+00 in yd", "expected `ft` or `m`, but found `yd`"),
+    ("break b: 15+00 ahead = 12+00 back", "expected `back`, but found `ahead`"),
     ("print 1 places 13", "expected a number of decimal places from 0 to 12, but found `13`"),
   ] {
     expect reading(line) == message
