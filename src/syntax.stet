@@ -10,6 +10,8 @@ pub data Name { text: Text, mark: Mark }
 
 pub data StationLiteral { station: Station, notation: Notation, mark: Mark }
 
+pub fn StationLiteral.text(self) -> Text { @notation.write(@station) }
+
 // A station, and the breaks that it's said to lie after and before.
 pub data QualifiedStation { literal: StationLiteral, after: Name?, before: Name? }
 

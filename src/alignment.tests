@@ -1,0 +1,74 @@
+import ./road { ticks_per_unit }
+
+// Returns the station's distance from the start, or else the mistake and the lines that it cites.
+fn outcome(header: Str, station: Str) -> Text {
+  program = syntax.parse(source.split_lines("{header}\nlet x = {station}"))
+  declared = program.road else panic("each header has a road")
+  :define(_, value) = program.statements[0] else panic("that's a definition")
+  :station(place) = value.form else panic("that's a station")
+  position = Alignment.new(declared, program.breaks).resolve(place, value.mark) catch e {
+    return "{e.mark.line_number()}: {e.message} {e.notes.map(note => note.mark.line_number())}"
+  }
+
+  "{position / ticks_per_unit}"
+}
+
+const route = """
+  road 10+00 to 50+00 in ft
+  break creek: 12+00 back = 15+00 ahead
+  break mill: 30+00 back = 28+00 ahead
+  """
+
+test "a station is measured along the road" {
+  expect outcome(route, each("12+00", "15+00", "12+00 before mill")) == "200"
+  expect outcome(route, "29+00 before mill") == "1600"
+  expect outcome(route, "29+00 after mill") == "1800"
+  expect outcome(route, "50+00") == "3900"
+}
+
+test "a station in a gap is refused with its break, whatever its qualifier" {
+  expect outcome(route, each("13+50", "13+50 after creek", "13+50 before creek"))
+    == "4: station 13+50 doesn't exist: it falls in the gap of break creek [2]"
+}
+
+test "a repeated station is refused until its qualifiers leave one stretch" {
+  expect outcome(route, each("29+00", "29+00 after creek"))
+    == "4: station 29+00 occurs twice: write `29+00 before mill` or `29+00 after mill` [3]"
+
+  loops =
+    "road 0+00 to 9+00 in ft\nbreak a: 5+00 back = 1+00 ahead\nbreak b: 4+00 back = 2+00 ahead"
+  expect outcome(loops, "3+00")
+    == "4: station 3+00 occurs 3 times: write `3+00 before a` or `3+00 after a before b` or `3+00 after b` [2, 3]"
+  expect outcome(loops, "3+00 after a")
+    == "4: station 3+00 occurs twice: write `3+00 after a before b` or `3+00 after b` [3]"
+  expect outcome(loops, "3+00 after a before b") == "700"
+}
+
+test "a station that one break skips and a later one restores names one place" {
+  restored =
+    "road 0+00 to 9+00 in ft\nbreak a: 2+00 back = 5+00 ahead\nbreak b: 6+00 back = 3+00 ahead"
+  expect outcome(restored, "4+00") == "400"
+  expect outcome(restored, "4+00 before b")
+    == "4: station 4+00 isn't where its qualifier says. It occurs only as `4+00` [2]"
+}
+
+test "other stations that name no place are refused" {
+  expect outcome(route, "9+99.99") == "4: station 9+99.99 is off the road [1]"
+  expect outcome(route, "20+00 after mill")
+    == "4: station 20+00 isn't where its qualifier says. It occurs only as `20+00` []"
+  expect outcome(route, "20+00 after pond") == "4: there's no break named pond []"
+  expect outcome(route, "2+000") == "4: this road's stations have 2 digits after the + []"
+}
+
+test "a road that makes no sense is refused" {
+  for (line, start) in [
+    ("break mill: 40+00 back = 41+00 ahead", "4: line 3 already has a break named mill"),
+    ("break b: 40+00 back = 40+00 ahead", "4: the numbering doesn't jump here"),
+    ("break b: 20+00 back = 21+00 ahead", "4: this stretch would end at 20+00"),
+    ("break b: 40+00 back = 50+00 ahead", "1: this stretch would end at 50+00"),
+    ("break b: 4+000 back = 41+00 ahead", "4: this road's stations have 2 digits"),
+    ("break b: 40+00 back = -9999999+00 ahead", "1: a road is at most a billion"),
+  ] {
+    expect outcome("{route}\n{line}", "11+00").starts_with(start)
+  }
+}
