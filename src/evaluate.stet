@@ -1,0 +1,175 @@
+// Works out the value of an expression.
+import ./alignment { Alignment }
+import ./quantity { Quantity, QuantityError }
+import ./ratio
+import ./road { Position, ticks_per_unit }
+import ./source { Mark, Mistake }
+import ./syntax { Expression, Function, Name, Operator }
+import ./units
+
+pub type Value = quantity(Quantity) | place(Position)
+
+pub fn Value.describe(self) -> Text {
+  match self {
+    :quantity(amount) => amount.dimension.describe()
+    :place(_) => "a station"
+  }
+}
+
+// A value, and the part of the line that it came from.
+data Operand { value: Value, mark: Mark }
+
+fn Operand.is_not(self, wanted: Str) -> Mistake {
+  @mark.mistake("expected {wanted}, but this is {@value.describe()}")
+}
+
+// The value is none if the definition had a mistake.
+data Definition { value: Value?, mark: Mark }
+
+// An expression used a name whose own mistake has already been reported.
+pub type AlreadyReported {}
+
+pub type Scope { pub readonly alignment: Alignment, tick: Quantity, names: Map<Text, Definition> }
+
+pub fn Scope.new(take alignment: Alignment) -> Scope {
+  unit = units.named(alignment.declared.system.length) else panic("a road is in ft or m")
+  tick = Quantity { ..unit, amount: unit.amount.times(ratio.fraction(1, ticks_per_unit)) }
+  Scope { alignment, tick, names: Map() }
+}
+
+fn explain(error: QuantityError, mark: Mark) -> Mistake {
+  mark.mistake(match error {
+    :mismatch(left, right) =>
+      "{left.describe()} and {right.describe()} can't be added or subtracted"
+    :division_by_zero => "this divides by zero"
+    :power_too_large => "this raises a unit to too high a power"
+  })
+}
+
+pub fn Scope.unit(self, written: Name) -> Quantity {
+  // On a metric job, many people would mean a tonne, which is a tenth more.
+  if @alignment.declared.system is :metric and written.text.split('/').has("ton") {
+    fail written.mark.mistake("on a metric road, write `t` for 1,000 kg or `uston` for 2,000 lb")
+  }
+
+  units.compound(written.text) catch e { fail explain(e, written.mark) }
+}
+
+fn Scope.distance(self, ticks: Int) -> Quantity {
+  Quantity { ..@tick, amount: @tick.amount.times(ratio.whole(ticks)) }
+}
+
+// Returns the quantity that a value stands for in arithmetic.
+fn Scope.quantity_of(self, operand: Operand) -> Quantity {
+  match operand.value {
+    :quantity(amount) => amount
+    :place(_) => fail operand.is_not("a quantity")
+  }
+}
+
+fn length_of(operand: Operand) -> Quantity {
+  if operand.value is :quantity(amount) and amount.dimension == quantity.length { return amount }
+  fail operand.is_not("a length")
+}
+
+// Moves along the road, to the nearest tick.
+fn Scope.moved(self, from: Position, by: Quantity, mark: Mark) -> Position {
+  ticks = by.measured_in(@tick).rounded(:half_up).add_int(from)
+  if ticks.to_int() is some(position) and 0 <= position <= @alignment.road.length {
+    return position
+  }
+
+  fail Mistake {
+    mark,
+    message: "this moves a station off the road",
+    notes: [@alignment.extent_note()],
+  }
+}
+
+fn Scope.sum(self, left: Operand, right: Operand, mark: Mark) -> Value {
+  match (left.value, right.value) {
+    (:place(from), _) => :place(@moved(from, length_of(right), mark))
+    (_, :place(from)) => :place(@moved(from, length_of(left), mark))
+    else => :quantity(@quantity_of(left).plus(@quantity_of(right)))
+  }
+}
+
+fn Scope.difference(self, left: Operand, right: Operand, mark: Mark) -> Value {
+  match (left.value, right.value) {
+    (:place(to), :place(from)) => :quantity(@distance(to - from))
+    (:place(from), _) => :place(@moved(from, length_of(right).negated(), mark))
+    else => :quantity(@quantity_of(left).plus(@quantity_of(right).negated()))
+  }
+}
+
+fn Scope.apply(self, operator: Operator, left: Operand, right: Operand) -> Operand {
+  mark = left.mark.through(right.mark)
+  value: Value = match operator {
+    :plus => @sum(left, right, mark)
+    :minus => @difference(left, right, mark)
+    :times => :quantity(@quantity_of(left).times(@quantity_of(right)))
+    :over => :quantity(@quantity_of(left).over(@quantity_of(right)))
+  } catch QuantityError(e) {
+    fail explain(e, mark)
+  }
+
+  Operand { value, mark }
+}
+
+fn Scope.round_up(self, subject: Operand, step: Operand) -> Quantity {
+  amount = @quantity_of(subject)
+  multiple = @quantity_of(step)
+  if multiple.dimension != amount.dimension { fail step.is_not(amount.dimension.describe()) }
+  if multiple.amount.sign() <= 0 { fail step.mark.mistake("a step has to be more than zero") }
+  Quantity { ..amount, amount: amount.amount.round_up(multiple.amount) }
+}
+
+fn Scope.call(self, function: Function, arguments: [Operand]) -> Value {
+  match function {
+    :round_up => :quantity(@round_up(arguments[0], arguments[1]))
+  }
+}
+
+fn Scope.look_up(self, name: Str, mark: Mark) -> Value {
+  definition = @names.get(name) else fail mark.mistake("no `let` above this line defines {name}")
+  definition.value else fail AlreadyReported {}
+}
+
+fn Scope.operand(self, expression: Expression) -> Operand {
+  Operand { value: @evaluate(expression), mark: expression.mark }
+}
+
+pub fn Scope.evaluate(self, expression: Expression) -> Value {
+  match expression.form {
+    :number(amount, none) => :quantity(Quantity { amount, dimension: quantity.number })
+    :number(amount, some(written)) => {
+      unit = @unit(written)
+      :quantity(Quantity { ..unit, amount: unit.amount.times(amount) })
+    }
+    :station(place) => :place(@alignment.resolve(place, expression.mark))
+    :name(name) => @look_up(name, expression.mark)
+    :negated(inner) => :quantity(@quantity_of(@operand(inner)).negated())
+    :call(function, arguments) => @call(function, arguments.map(argument => @operand(argument)))
+    :chain(first, steps) => {
+      var so_far = @operand(first)
+      for step in steps {
+        so_far = @apply(step.operator, so_far, @operand(step.operand))
+      }
+
+      so_far.value
+    }
+  }
+}
+
+pub fn Scope.define(edit self, name: Name, expression: Expression) {
+  if @names.get(name.text) is some(earlier) {
+    fail name.mark.mistake("line {earlier.mark.line_number()} already defines {name.text}")
+  }
+
+  value = @evaluate(expression) catch e {
+    @names[name.text] = Definition { value: none, mark: name.mark }
+    fail e
+  }
+
+  @names[name.text] = Definition { value, mark: name.mark }
+}

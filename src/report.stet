@@ -1,0 +1,78 @@
+// Runs a whole file, and lays out what it prints.
+import unicode
+import ./alignment { Alignment }
+import ./evaluate { AlreadyReported, Scope }
+import ./quantity { Quantity }
+import ./source { Mark, Mistake, Mistakes }
+import ./syntax { Name, Print, Program }
+
+const usual_places = 2
+
+data Row { label: Text, amount: Text, unit: Text = "" }
+
+fn quantity_row(scope: Scope, print: Print, amount: Quantity) -> Row {
+  places = print.places else usual_places
+  if print.unit is none and amount.dimension == quantity.number {
+    return Row { label: print.label, amount: amount.amount.to_fixed(places) }
+  }
+
+  kind = amount.dimension.describe()
+  written = print.unit else {
+    usual = scope.alignment.declared.system.usual_unit(amount.dimension)
+      else fail print.value.mark.mistake(
+        "this is {kind}. If that's intended, give its unit with `as`"
+      )
+    Name { text: usual, mark: print.value.mark }
+  }
+
+  unit = scope.unit(written)
+  count = amount.measured_in(unit) catch _ {
+    fail written.mark.mistake(
+      "{written.text} measures {unit.dimension.describe()}, but the value is {kind}"
+    )
+  }
+
+  Row { label: print.label, amount: count.to_fixed(places), unit: written.text }
+}
+
+fn row(scope: Scope, print: Print) -> Row {
+  match scope.evaluate(print.value) {
+    :quantity(amount) => quantity_row(scope, print, amount)
+    :place(position) => {
+      if print.unit is not none or print.places is not none {
+        fail print.value.mark.mistake("a station is printed exactly, with no `as` or `places`")
+      }
+
+      (station, qualifiers) = scope.alignment.station_at(position, :ahead).cut(' ')
+      Row { label: print.label, amount: station, unit: qualifiers else "" }
+    }
+  }
+}
+
+fn alignment_of(program: Program) -> Alignment {
+  declared = program.road else fail Mark { line: 0, start: 0, end: 0 }.mistake(
+    "the file has to declare its road, as in `road 0+00 to 50+00 in ft`"
+  )
+  Alignment.new(declared, program.breaks)
+}
+
+// Returns the whole report, or fails with the file's mistakes. There's never a part of a report.
+pub fn run(lines: [Text]) -> Text {
+  program = syntax.parse(lines)
+  var scope = Scope.new(alignment_of(program) catch mistake { fail Mistakes { found: [mistake] } })
+  var rows = List<Row>(), found = List<Mistake>()
+  for statement in program.statements {
+    match statement {
+      :define(name, expression) => scope.define(name, expression)
+      :print(print) => rows.push(row(scope, print))
+    } catch e {
+      match e {
+        Mistake(mistake) => found.push(mistake)
+        AlreadyReported(_) => {}
+      }
+    }
+  }
+
+  if not found.is_empty() { fail Mistakes { found } }
+  unicode.format_table(rows.map(one => [one.label, one.amount, one.unit]), [:left, :right])
+}

@@ -1,0 +1,92 @@
+const route = """
+  road 10+00 to 50+00 in ft
+  break creek: 12+00 back = 15+00 ahead
+  break mill: 30+00 back = 28+00 ahead
+  """
+
+// Returns the report with single spaces, or else each mistake after its line's number.
+fn outcome(file: Str) -> Text {
+  report = run(source.split_lines(file)) catch e {
+    return e.found.map(one => "{one.mark.line_number()}: {one.message}").join("\n")
+  }
+
+  report.words().list().join(" ")
+}
+
+fn printed(expression: Str) -> Text { outcome("{route}\nprint \"\" {expression}") }
+
+fn expect_all(cases: [(Str, Str)]) {
+  for (expression, expected) in cases { expect printed(expression) == expected }
+}
+
+test "quantities are exact, and print in the road's units unless asked" {
+  expect_all([
+    ("1 m", "3.28 ft"),
+    ("100 ft * 12 ft", "133.33 yd2"),
+    ("100 ft * 12 ft * 2 in", "7.41 yd3"),
+    ("100 ft * 12 ft * 2 in * 145 lb/ft3", "14.50 ton"),
+    ("900 ft2 * 2 in * 110 lb/yd2/in as lb places 0", "22,000 lb"),
+    ("900 ft2 * 0.05 gal/yd2 as gal", "5.00 gal"),
+    ("10 ton * (1 + 5%)", "10.50 ton"),
+    ("-1 / 8", "-0.13"),
+    ("1 ft / 1 yd as %", "33.33 %"),
+    ("round_up(1 ton / 3 * 3, 1 ton)", "1.00 ton"),
+    ("round_up(20.001 ton, 5 ton)", "25.00 ton"),
+  ])
+  expect outcome("road 0+000 to 1+000 in m\nprint 100 m2 * 50 mm * 2.4 t/m3")
+    == "100 m2 * 50 mm * 2.4 t/m3 12.00 t"
+}
+
+test "arithmetic on stations follows real distance" {
+  expect_all([
+    ("20+00 - 10+00", "700.00 ft"),
+    ("10+00 - 20+00", "-700.00 ft"),
+    ("29+00 after mill - 29+00 before mill", "200.00 ft"),
+    ("11+00 + 150 ft", "15+50"),
+    ("1 m + 11+00", "11+03.28084"),
+    ("31+00 - 350 ft", "29+50 before mill"),
+    ("11+00 + 100 ft", "15+00"),
+    ("49+00 + 100 ft", "50+00"),
+    ("49+00 + 101 ft", "4: this moves a station off the road"),
+    ("10+00 - 1 in", "4: this moves a station off the road"),
+    ("10+00 + 99999999999999999999 mi", "4: this moves a station off the road"),
+  ])
+}
+
+test "values of the wrong kind are refused" {
+  expect_all([
+    ("1 ft + 1 ft2", "4: a length and an area can't be added or subtracted"),
+    ("1 ft / (1 - 1)", "4: this divides by zero"),
+    ("10+00 + 50", "4: expected a length, but this is a plain number"),
+    ("10+00 + 11+00", "4: expected a length, but this is a station"),
+    ("2 * 10+00", "4: expected a quantity, but this is a station"),
+    ("1 yd3 as ton", "4: ton measures a weight, but the value is a volume"),
+    (
+      "1 yd2 * 145 lb/ft3",
+      "4: this is a weight per length. If that's intended, give its unit with `as`",
+    ),
+    ("10+00 as m", "4: a station is printed exactly, with no `as` or `places`"),
+    ("round_up(1 ton, 1)", "4: expected a weight, but this is a plain number"),
+    ("round_up(1 ton, 0 ton)", "4: a step has to be more than zero"),
+  ])
+  expect outcome("road 0+000 to 1+000 in m\nprint 2.4 ton/m3")
+    == "2: on a metric road, write `t` for 1,000 kg or `uston` for 2,000 lb"
+}
+
+test "a name is defined once, before it's used" {
+  expect outcome("{route}\nlet lane = 12 ft\nprint lane * 2") == "lane * 2 24.00 ft"
+  expect outcome("{route}\nprint a\nlet a = 1\nlet a = 2")
+    == "4: no `let` above this line defines a\n6: line 5 already defines a"
+}
+
+test "a mistake is reported once, and not again wherever its name is used" {
+  expect outcome("{route}\nlet a = 9+00\nlet b = a\nprint b\nprint 1\nprint 51+00")
+    == "4: station 9+00 is off the road\n8: station 51+00 is off the road"
+}
+
+test "a file has one road, whose breaks apply to the lines above them too" {
+  expect outcome("") == "1: the file has to declare its road, as in `road 0+00 to 50+00 in ft`"
+  expect outcome("{route}\nroad 0+00 to 1+00 in m")
+    == "4: a file has one road, and line 1 declares it"
+  expect outcome("print 20+00 - 10+00\n{route}") == "20+00 - 10+00 700.00 ft"
+}
