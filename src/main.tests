@@ -1,0 +1,62 @@
+// These tests run the real main on a simulated machine.
+import server/scenarios { CommandResult, run_command, write_file }
+
+const route = """
+  road 10+00 to 50+00 in ft
+  break creek: 12+00 back = 15+00 ahead
+  break mill: 30+00 back = 28+00 ahead
+  """
+
+fn with_tool(scene: fn()) { scenarios.run(main, autostart: false, scene) }
+
+test "a file's report is printed in columns" with scenarios {
+  with_tool(() => {
+    write_file("job", "{route}\nprint \"Whole road\" 50+00 - 10+00\nprint 2 in as mm\n")
+    expect run_command("job")
+      == CommandResult { stdout: "Whole road  3,900.00  ft\n2 in           50.80  mm\n" }
+    expect run_command("-", input: route) == CommandResult {}
+  })
+}
+
+test "a station in a gap is shown with its line and its break, and nothing is printed"
+    with scenarios {
+  with_tool(() => {
+    write_file("job", "{route}\nprint 1 ft\nprint 20+00 - 13+50\n")
+    expected = """
+      job:5:15: error: station 13+50 doesn't exist: it falls in the gap of break creek
+          5 | print 20+00 - 13+50
+            |               ^^^^^
+      job:2:1: note: break creek jumps forward from 12+00 to 15+00
+          2 | break creek: 12+00 back = 15+00 ahead
+            | ^^^^^^^^^^^^^^^^^^^^^^^^^^^^^^^^^^^^^
+      """
+    expect run_command("job") == CommandResult { exit_code: 1, stderr: "{expected}\n" }
+  })
+}
+
+test "a repeated station is shown with the ways to write it" with scenarios {
+  with_tool(() => {
+    expected = """
+      <stdin>:4:7: error: station 29+00 occurs twice: write `29+00 before mill` or `29+00 after mill`
+          4 | print 29+00
+            |       ^^^^^
+      <stdin>:3:1: note: break mill jumps back from 30+00 to 28+00
+          3 | break mill: 30+00 back = 28+00 ahead
+            | ^^^^^^^^^^^^^^^^^^^^^^^^^^^^^^^^^^^^
+      """
+    expect run_command("-", input: "{route}\nprint 29+00")
+      == CommandResult { exit_code: 1, stderr: "{expected}\n" }
+  })
+}
+
+test "a file that can't be read, or a wrong command line, exits with 2" with scenarios {
+  with_tool(() => {
+    write_file("binary", [0xff, 0xfe])
+    expect run_command("binary")
+      == CommandResult { exit_code: 2, stderr: "chainage: the file isn't UTF-8 text\n" }
+    expect run_command("x")
+      == CommandResult { exit_code: 2, stderr: "chainage: \"x\": no such file or folder\n" }
+    expect run_command("").exit_code == 2
+    expect run_command("--help").stdout.contains("usage: chainage")
+  })
+}
