@@ -1,18 +1,20 @@
 // Works out the value of an expression.
 import ./alignment { Alignment }
 import ./quantity { Quantity, QuantityError }
+import ./range { Range, Span }
 import ./ratio
 import ./road { Position, ticks_per_unit }
 import ./source { Mark, Mistake }
 import ./syntax { Expression, Function, Name, Operator }
 import ./units
 
-pub type Value = quantity(Quantity) | place(Position)
+pub type Value = quantity(Quantity) | place(Position) | range(Range)
 
 pub fn Value.describe(self) -> Text {
   match self {
     :quantity(amount) => amount.dimension.describe()
     :place(_) => "a station"
+    :range(_) => "a range"
   }
 }
 
@@ -55,7 +57,7 @@ pub fn Scope.unit(self, written: Name) -> Quantity {
   units.compound(written.text) catch e { fail explain(e, written.mark) }
 }
 
-fn Scope.distance(self, ticks: Int) -> Quantity {
+pub fn Scope.distance(self, ticks: Int) -> Quantity {
   Quantity { ..@tick, amount: @tick.amount.times(ratio.whole(ticks)) }
 }
 
@@ -63,6 +65,7 @@ fn Scope.distance(self, ticks: Int) -> Quantity {
 fn Scope.quantity_of(self, operand: Operand) -> Quantity {
   match operand.value {
     :quantity(amount) => amount
+    :range(part) => @distance(part.length())
     :place(_) => fail operand.is_not("a quantity")
   }
 }
@@ -70,6 +73,27 @@ fn Scope.quantity_of(self, operand: Operand) -> Quantity {
 fn length_of(operand: Operand) -> Quantity {
   if operand.value is :quantity(amount) and amount.dimension == quantity.length { return amount }
   fail operand.is_not("a length")
+}
+
+fn place_of(operand: Operand) -> Position {
+  :place(position) = operand.value else fail operand.is_not("a station")
+  position
+}
+
+fn range_of(operand: Operand) -> Range {
+  :range(part) = operand.value else fail operand.is_not("a range")
+  part
+}
+
+// `a - b` could mean a shorter range, a shifted one or a length, so the file has to say which.
+fn Scope.term_of(self, operand: Operand) -> Quantity {
+  if operand.value is :range(_) {
+    fail operand.mark.mistake(
+      "use `except` to leave out a part of this range, or length() for its length"
+    )
+  }
+
+  @quantity_of(operand)
 }
 
 // Moves along the road, to the nearest tick.
@@ -86,11 +110,34 @@ fn Scope.moved(self, from: Position, by: Quantity, mark: Mark) -> Position {
   }
 }
 
+pub fn Scope.write_span(self, span: Span) -> Text {
+  "{@alignment.station_at(span.from, :ahead)} to {@alignment.station_at(span.to, :back)}"
+}
+
+fn Scope.joined(self, first: Range, second: Range, mark: Mark) -> Range {
+  first.plus(second) catch overlap {
+    fail mark.mistake(
+      "both ranges include {@write_span(overlap.span)}, which would be counted twice"
+    )
+  }
+}
+
+fn range_between(left: Operand, right: Operand, mark: Mark) -> Range {
+  from = place_of(left)
+  to = place_of(right)
+  if to < from {
+    fail mark.mistake("this range runs backward: its end comes first along the road")
+  }
+
+  range.between(from, to)
+}
+
 fn Scope.sum(self, left: Operand, right: Operand, mark: Mark) -> Value {
   match (left.value, right.value) {
     (:place(from), _) => :place(@moved(from, length_of(right), mark))
     (_, :place(from)) => :place(@moved(from, length_of(left), mark))
-    else => :quantity(@quantity_of(left).plus(@quantity_of(right)))
+    (:range(first), :range(second)) => :range(@joined(first, second, mark))
+    else => :quantity(@term_of(left).plus(@term_of(right)))
   }
 }
 
@@ -98,13 +145,16 @@ fn Scope.difference(self, left: Operand, right: Operand, mark: Mark) -> Value {
   match (left.value, right.value) {
     (:place(to), :place(from)) => :quantity(@distance(to - from))
     (:place(from), _) => :place(@moved(from, length_of(right).negated(), mark))
-    else => :quantity(@quantity_of(left).plus(@quantity_of(right).negated()))
+    else => :quantity(@term_of(left).plus(@term_of(right).negated()))
   }
 }
 
 fn Scope.apply(self, operator: Operator, left: Operand, right: Operand) -> Operand {
   mark = left.mark.through(right.mark)
   value: Value = match operator {
+    :within => :range(range_of(left).within(range_of(right)))
+    :except => :range(range_of(left).except(range_of(right)))
+    :to => :range(range_between(left, right, mark))
     :plus => @sum(left, right, mark)
     :minus => @difference(left, right, mark)
     :times => :quantity(@quantity_of(left).times(@quantity_of(right)))
@@ -124,8 +174,20 @@ fn Scope.round_up(self, subject: Operand, step: Operand) -> Quantity {
   Quantity { ..amount, amount: amount.amount.round_up(multiple.amount) }
 }
 
+fn bounds_of(operand: Operand) -> Span {
+  spans = range_of(operand).spans
+  if spans.is_empty() {
+    fail operand.mark.mistake("this range is empty, so it has no ends")
+  }
+
+  Span { from: spans[0].from, to: spans[spans.size - 1].to }
+}
+
 fn Scope.call(self, function: Function, arguments: [Operand]) -> Value {
   match function {
+    :length => :quantity(@distance(range_of(arguments[0]).length()))
+    :start => :place(bounds_of(arguments[0]).from)
+    :end => :place(bounds_of(arguments[0]).to)
     :round_up => :quantity(@round_up(arguments[0], arguments[1]))
   }
 }

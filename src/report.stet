@@ -8,7 +8,7 @@ import ./syntax { Name, Print, Program }
 
 const usual_places = 2
 
-data Row { label: Text, amount: Text, unit: Text = "" }
+data Row { label: Text, amount: Text, unit: Text = "", stations: Text = "" }
 
 fn quantity_row(scope: Scope, print: Print, amount: Quantity) -> Row {
   places = print.places else usual_places
@@ -38,13 +38,17 @@ fn quantity_row(scope: Scope, print: Print, amount: Quantity) -> Row {
 fn row(scope: Scope, print: Print) -> Row {
   match scope.evaluate(print.value) {
     :quantity(amount) => quantity_row(scope, print, amount)
+    :range(part) => Row {
+      ..quantity_row(scope, print, scope.distance(part.length())),
+      stations: part.spans.map(span => scope.write_span(span)).join(", "),
+    }
     :place(position) => {
       if print.unit is not none or print.places is not none {
         fail print.value.mark.mistake("a station is printed exactly, with no `as` or `places`")
       }
 
       (station, qualifiers) = scope.alignment.station_at(position, :ahead).cut(' ')
-      Row { label: print.label, amount: station, unit: qualifiers else "" }
+      Row { label: print.label, amount: station, stations: qualifiers else "" }
     }
   }
 }
@@ -74,5 +78,8 @@ pub fn run(lines: [Text]) -> Text {
   }
 
   if not found.is_empty() { fail Mistakes { found } }
-  unicode.format_table(rows.map(one => [one.label, one.amount, one.unit]), [:left, :right])
+  unicode.format_table(rows.map(one => [one.label, one.amount, one.unit, one.stations]), [
+    :left,
+    :right,
+  ])
 }

@@ -53,6 +53,42 @@ test "arithmetic on stations follows real distance" {
   ])
 }
 
+test "a range is measured along the road, and shown with its stations" {
+  expect_all([
+    ("10+00 to 20+00", "700.00 ft 10+00 to 20+00"),
+    ("12+00 to 15+00", "0.00 ft"),
+    ("10+00 to 15+00", "200.00 ft 10+00 to 12+00"),
+    ("29+00 before mill to 28+50 after mill", "150.00 ft 29+00 before mill to 28+50 after mill"),
+    ("11+00 to 11+00 + 150 ft as m", "45.72 m 11+00 to 15+50"),
+    ("(10+00 to 20+00) * 9 ft", "700.00 yd2"),
+    ("length(10+00 to 20+00) - 1 ft", "699.00 ft"),
+    ("end(10+00 to 20+00) - 1 ft", "19+99"),
+    ("start(10+00 to 20+00 except 10+00 to 11+00)", "11+00"),
+    ("start(12+00 to 15+00)", "4: this range is empty, so it has no ends"),
+    (
+      "28+50 after mill to 29+00 before mill",
+      "4: this range runs backward: its end comes first along the road",
+    ),
+  ])
+}
+
+test "ranges are joined, cut and limited" {
+  expect_all([
+    ("(15+00 to 20+00) + (10+00 to 12+00)", "700.00 ft 10+00 to 20+00"),
+    ("10+00 to 20+00 except 11+00 to 16+00", "500.00 ft 10+00 to 11+00, 16+00 to 20+00"),
+    ("10+00 to 20+00 within 19+00 to 25+00", "100.00 ft 19+00 to 20+00"),
+    (
+      "(10+00 to 20+00) + (19+00 to 25+00)",
+      "4: both ranges include 19+00 to 20+00, which would be counted twice",
+    ),
+    (
+      "(10+00 to 20+00) - (19+00 to 25+00)",
+      "4: use `except` to leave out a part of this range, or length() for its length",
+    ),
+    ("10+00 to 20+00 except 5 ft", "4: expected a range, but this is a length"),
+  ])
+}
+
 test "values of the wrong kind are refused" {
   expect_all([
     ("1 ft + 1 ft2", "4: a length and an area can't be added or subtracted"),

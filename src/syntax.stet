@@ -30,15 +30,21 @@ pub data Step { operator: Operator, operand: Expression }
 
 // Operators of a higher level bind more tightly, and those of one level go from left to right.
 pub table Operator | text: Str | level: Int {
-  plus             | "+"       | 0
-  minus            | "-"       | 0
-  times            | "*"       | 1
-  over             | "/"       | 1
+  within           | "within"  | 0
+  except           | "except"  | 0
+  to               | "to"      | 1
+  plus             | "+"       | 2
+  minus            | "-"       | 2
+  times            | "*"       | 3
+  over             | "/"       | 3
 }
 
-const highest_level = 1
+const highest_level = 3
 
 pub table Function | argument_count: Size | usage: Str {
+  length           | 1                    | "length(RANGE)"
+  start            | 1                    | "start(RANGE)"
+  end              | 1                    | "end(RANGE)"
   round_up         | 2                    | "round_up(QUANTITY, STEP)"
 }
 
@@ -59,7 +65,7 @@ pub data Program {
   statements: List<Statement> = [],
 }
 
-const reserved_words: List<Text> = ["after", "as", "before", "places", "to"]
+const reserved_words: List<Text> = ["after", "as", "before", "except", "places", "to", "within"]
 
 type Parser { text: Str, tokens: List<Token>, at: Size = 0 }
 
