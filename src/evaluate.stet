@@ -2,19 +2,27 @@
 import ./alignment { Alignment }
 import ./quantity { Quantity, QuantityError }
 import ./range { Range, Span }
-import ./ratio
+import ./ratio { Ratio }
 import ./road { Position, ticks_per_unit }
 import ./source { Mark, Mistake }
+import ./strip { Strip }
 import ./syntax { Expression, Function, Name, Operator }
 import ./units
 
-pub type Value = quantity(Quantity) | place(Position) | range(Range)
+pub type Value =
+  | quantity(Quantity)
+  | place(Position)
+  | range(Range)
+  | widths(first: Ratio, last: Ratio)  // Such as `0 ft to 12 ft`, in meters.
+  | strip(Strip)
 
 pub fn Value.describe(self) -> Text {
   match self {
     :quantity(amount) => amount.dimension.describe()
     :place(_) => "a station"
     :range(_) => "a range"
+    :widths(_, _) => "a pair of widths"
+    :strip(_) => "a strip"
   }
 }
 
@@ -61,12 +69,17 @@ pub fn Scope.distance(self, ticks: Int) -> Quantity {
   Quantity { ..@tick, amount: @tick.amount.times(ratio.whole(ticks)) }
 }
 
+pub fn Scope.area(self, surface: Strip) -> Quantity {
+  Quantity { amount: surface.area().times(@tick.amount), dimension: quantity.area }
+}
+
 // Returns the quantity that a value stands for in arithmetic.
 fn Scope.quantity_of(self, operand: Operand) -> Quantity {
   match operand.value {
     :quantity(amount) => amount
     :range(part) => @distance(part.length())
-    :place(_) => fail operand.is_not("a quantity")
+    :strip(surface) => @area(surface)
+    :place(_) | :widths(_, _) => fail operand.is_not("a quantity")
   }
 }
 
@@ -75,9 +88,20 @@ fn length_of(operand: Operand) -> Quantity {
   fail operand.is_not("a length")
 }
 
+fn width_of(operand: Operand) -> Ratio {
+  width = length_of(operand).amount
+  if width.sign() < 0 { fail operand.mark.mistake("a width can't be negative") }
+  width
+}
+
 fn place_of(operand: Operand) -> Position {
   :place(position) = operand.value else fail operand.is_not("a station")
   position
+}
+
+fn strip_of(operand: Operand) -> Strip {
+  :strip(surface) = operand.value else fail operand.is_not("a strip")
+  surface
 }
 
 fn range_of(operand: Operand) -> Range {
@@ -132,10 +156,44 @@ fn range_between(left: Operand, right: Operand, mark: Mark) -> Range {
   range.between(from, to)
 }
 
+fn strip_along(left: Operand, right: Operand) -> Strip {
+  along = range_of(left)
+  :widths(first, last) = right.value else {
+    width = width_of(right)
+    return Strip.new(along, width, width)
+  }
+
+  // The taper could carry on through a hole or wait for it, and the two have different areas.
+  if along.spans.size > 1 {
+    fail left.mark.mistake(
+      "a taper needs an unbroken range. Taper the whole of it, and then use `except`"
+    )
+  }
+
+  Strip.new(along, first, last)
+}
+
+fn within(left: Operand, right: Operand) -> Value {
+  match left.value {
+    :range(whole) => :range(whole.within(range_of(right)))
+    :strip(whole) => :strip(whole.within(range_of(right)))
+    else => fail left.is_not("a range or a strip")
+  }
+}
+
+fn except(left: Operand, right: Operand) -> Value {
+  match left.value {
+    :range(whole) => :range(whole.except(range_of(right)))
+    :strip(whole) => :strip(whole.except(range_of(right)))
+    else => fail left.is_not("a range or a strip")
+  }
+}
+
 fn Scope.sum(self, left: Operand, right: Operand, mark: Mark) -> Value {
   match (left.value, right.value) {
     (:place(from), _) => :place(@moved(from, length_of(right), mark))
     (_, :place(from)) => :place(@moved(from, length_of(left), mark))
+    (:strip(first), :strip(second)) => :strip(first.plus(second))
     (:range(first), :range(second)) => :range(@joined(first, second, mark))
     else => :quantity(@term_of(left).plus(@term_of(right)))
   }
@@ -152,8 +210,11 @@ fn Scope.difference(self, left: Operand, right: Operand, mark: Mark) -> Value {
 fn Scope.apply(self, operator: Operator, left: Operand, right: Operand) -> Operand {
   mark = left.mark.through(right.mark)
   value: Value = match operator {
-    :within => :range(range_of(left).within(range_of(right)))
-    :except => :range(range_of(left).except(range_of(right)))
+    :width => :strip(strip_along(left, right))
+    :within => within(left, right)
+    :except => except(left, right)
+    :to if left.value is :quantity(_) and right.value is :quantity(_) =>
+      :widths(width_of(left), width_of(right))
     :to => :range(range_between(left, right, mark))
     :plus => @sum(left, right, mark)
     :minus => @difference(left, right, mark)
@@ -186,6 +247,7 @@ fn bounds_of(operand: Operand) -> Span {
 fn Scope.call(self, function: Function, arguments: [Operand]) -> Value {
   match function {
     :length => :quantity(@distance(range_of(arguments[0]).length()))
+    :area => :quantity(@area(strip_of(arguments[0])))
     :start => :place(bounds_of(arguments[0]).from)
     :end => :place(bounds_of(arguments[0]).to)
     :round_up => :quantity(@round_up(arguments[0], arguments[1]))

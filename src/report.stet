@@ -42,6 +42,10 @@ fn row(scope: Scope, print: Print) -> Row {
       ..quantity_row(scope, print, scope.distance(part.length())),
       stations: part.spans.map(span => scope.write_span(span)).join(", "),
     }
+    :strip(surface) => quantity_row(scope, print, scope.area(surface))
+    :widths(_, _) => fail print.value.mark.mistake(
+      "these widths need a range, as in `1+00 to 2+00 width 0 ft to 12 ft`"
+    )
     :place(position) => {
       if print.unit is not none or print.places is not none {
         fail print.value.mark.mistake("a station is printed exactly, with no `as` or `places`")

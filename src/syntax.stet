@@ -30,6 +30,7 @@ pub data Step { operator: Operator, operand: Expression }
 
 // Operators of a higher level bind more tightly, and those of one level go from left to right.
 pub table Operator | text: Str | level: Int {
+  width            | "width"   | 0
   within           | "within"  | 0
   except           | "except"  | 0
   to               | "to"      | 1
@@ -43,6 +44,7 @@ const highest_level = 3
 
 pub table Function | argument_count: Size | usage: Str {
   length           | 1                    | "length(RANGE)"
+  area             | 1                    | "area(STRIP)"
   start            | 1                    | "start(RANGE)"
   end              | 1                    | "end(RANGE)"
   round_up         | 2                    | "round_up(QUANTITY, STEP)"
@@ -65,6 +67,7 @@ pub data Program {
   statements: List<Statement> = [],
 }
 
+// `width` isn't here, since it's too good a name for a value and can't be mistaken for one.
 const reserved_words: List<Text> = ["after", "as", "before", "except", "places", "to", "within"]
 
 type Parser { text: Str, tokens: List<Token>, at: Size = 0 }
