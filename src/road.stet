@@ -121,6 +121,13 @@ pub fn Road.breaks_skipping(self, station: Station) -> List<Size> {
     if @stretches[i].last < station < @stretches[i + 1].first { result.has(i) }
   }
 
+  // There's always a break to blame for a station that's missing between the road's two ends.
+  claim if result.is_empty() and not @stretches.is_empty() {
+    if @stretches[0].first <= station <= @stretches[@stretches.size - 1].last {
+      any stretch in @stretches { stretch.first <= station <= stretch.last }
+    }
+  }
+
   var indexes = List<Size>()
   for index in 0..@stretches.size - 1 {
     if @stretches[index].last < station < @stretches[index + 1].first { indexes.push(index) }
