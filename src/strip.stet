@@ -60,15 +60,16 @@ pub proof fn splitting_keeps_the_area(taper: Taper, left: Span, right: Span, who
 // What's left of a taper after any cuts. The taper itself is never changed, so a cut can't bend it.
 data Piece { taper: Frozen<Taper>, kept: Range }
 
-// Pieces may lie along the same road, as a lane and its shoulder do.
-pub type Strip { pieces: List<Piece> }
+// Pieces may lie along the same road, as a lane and its shoulder do. They're shared, since a
+// running total holds every earlier total's pieces.
+pub type Strip { pieces: List<Frozen<Piece>> }
 
 // Lays a taper along each unbroken part of a range.
 pub fn Strip.new(along: Range, first_width: Ratio, last_width: Ratio) -> Strip {
-  pieces = along.spans.map(span => Piece {
+  pieces = along.spans.map(span => Frozen.of(Piece {
     taper: Frozen.of(Taper { span, first_width, last_width }),
     kept: range.between(span.from, span.to),
-  })
+  }))
 
   Strip { pieces }
 }
@@ -76,10 +77,10 @@ pub fn Strip.new(along: Range, first_width: Ratio, last_width: Ratio) -> Strip {
 pub fn Strip.plus(self, other: Strip) -> Strip { Strip { pieces: @pieces + other.pieces } }
 
 fn Strip.keeping(self, keep: fn(Range) -> Range) -> Strip {
-  var pieces = List<Piece>()
+  var pieces = List<Frozen<Piece>>()
   for piece in @pieces {
     kept = keep(piece.kept)
-    if not kept.spans.is_empty() { pieces.push(Piece { taper: piece.taper, kept }) }
+    if not kept.spans.is_empty() { pieces.push(Frozen.of(Piece { taper: piece.taper, kept })) }
   }
 
   Strip { pieces }
