@@ -113,7 +113,7 @@ fn range_of(operand: Operand) -> Range {
 fn Scope.term_of(self, operand: Operand) -> Quantity {
   if operand.value is :range(_) {
     fail operand.mark.mistake(
-      "use `except` to leave out a part of this range, or length() for its length"
+      "a range can only be added to a range. Use `except`, length() or parentheses"
     )
   }
 

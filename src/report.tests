@@ -83,7 +83,7 @@ test "ranges are joined, cut and limited" {
     ),
     (
       "(10+00 to 20+00) - (19+00 to 25+00)",
-      "4: use `except` to leave out a part of this range, or length() for its length",
+      "4: a range can only be added to a range. Use `except`, length() or parentheses",
     ),
     ("10+00 to 20+00 except 5 ft", "4: expected a range, but this is a length"),
   ])

@@ -215,6 +215,11 @@ fn Parser.operand(edit self) -> Expression {
   Expression { form, mark: @since(first) }
 }
 
+// Whether this is a sum with no parentheses around it.
+fn Expression.is_bare_sum(self) -> Bool {
+  @form is :chain(first, steps) and steps[0].operator is :plus and first.mark.start == @mark.start
+}
+
 fn Parser.expression(edit self, level: Int = 0) -> Expression {
   if level > highest_level { return @operand() }
 
@@ -224,7 +229,16 @@ fn Parser.expression(edit self, level: Int = 0) -> Expression {
     operator =
       Operator.all.first_where(one => one.level == level and one.text == @peek().text) else break
     @insist_on(operator.text)
-    steps.push(Step { operator, operand: @expression(level + 1) })
+    operand = @expression(level + 1)
+
+    // In `main except bridge + ramp`, the ramp could be meant to be added or to be left out.
+    if operator is :within | :except and operand.is_bare_sum() {
+      fail operand.mark.mistake(
+        "a sum after `{operator.text}` could be read two ways: add parentheses"
+      )
+    }
+
+    steps.push(Step { operator, operand })
   }
 
   if steps.is_empty() { return first }
