@@ -13,5 +13,26 @@
 3. A station in a gap is never accepted, and I'm shown my line and the break responsible.
 4. A station that occurs twice is never guessed at. I have to say which stretch I mean.
 5. No piece of road is lost or counted twice when I combine ranges.
-6. Units are never mixed up, and no quantity is rounded until it's printed or I ask for it.
+6. Units are never mixed up, and no quantity is rounded until it's printed or I ask for it. Only a
+   station that I move is, to a millionth of a foot or meter.
 7. A file with a mistake in it gives me no quantities to order from.
+
+## Other rules
+- The road and its breaks apply to the whole file, wherever they stand in it.
+- A break has to jump, and every stretch between breaks has to have some length.
+- All of a file's stations have as many digits after the plus as the road's first.
+- A station may be negative, as in `-0+50`. It has at most 6 decimals, and stations and the road's
+  length are at most a billion feet or meters.
+- A range can't run backward. It may be empty, and then has no `start` or `end`.
+- A width can't be negative. Other quantities can, so that they can be deducted.
+- What could be read two ways is refused: `1/2 in`, `a except b + c`, `RANGE - RANGE`, and `ton` on
+  a road in meters.
+- A value with no usual unit, such as an area times a density, is printed only with `as`.
+- A place at a break prints as its ahead station, unless it ends a range. A printed station has the
+  qualifiers that it needs to be pasted back.
+- Mistakes are reported in three rounds, and a round runs only if those before it found none: each
+  line's syntax, then the first mistake in the road and its breaks, then each line's value.
+- A line that only uses a faulty name isn't reported as well.
+- `after`, `as`, `before`, `except`, `places`, `to` and `within` can't be names.
+- An expression nests at most 200 deep, and `places` is from 0 to 12.
+- The file has to be UTF-8.

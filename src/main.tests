@@ -60,3 +60,21 @@ test "a file that can't be read, or a wrong command line, exits with 2" with sce
     expect run_command("--help").stdout.contains("usage: chainage")
   })
 }
+
+const example: [u8] = embed "../examples/route9.road"
+
+test "the README's example" with scenarios {
+  with_tool(() => {
+    write_file("job", example)
+    expected = """
+      Mainline               3,750.00  ft   10+00 to 20+00, 21+50 to 50+00
+      Flare                  2,400.00  ft2
+      Flare before mill      1,350.00  ft2
+      Paved area            10,266.67  yd2
+      Volume                   570.37  yd3
+      Asphalt                1,116.50  ton
+      Order, with 5% waste      1,175  ton
+      """
+    expect run_command("job") == CommandResult { stdout: "{expected}\n" }
+  })
+}
