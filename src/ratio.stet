@@ -113,10 +113,6 @@ pub proof fn equal_through(a: Ratio, top: Int, bottom: Int, other_top: Int, othe
   require bottom > 0, a.equals(top, bottom), top * other_bottom == other_top * bottom
 
   claim a.equals(other_top, other_bottom)
-
-  big.multiply_both_sides(other_bottom, a.top() * bottom, top * a.bottom())
-  big.multiply_both_sides(a.bottom(), top * other_bottom, other_top * bottom)
-  prove (a.top() * other_bottom - other_top * a.bottom()) * bottom == 0
 }
 
 // Fractions with the same bottom are added by adding their tops.
@@ -126,8 +122,6 @@ pub proof fn tops_add(a: Ratio, b: Ratio, sum: Ratio, a_top: Int, b_top: Int, bo
 
   claim sum.equals(a_top + b_top, bottom)
 
-  big.multiply_both_sides(b.bottom(), a.top() * bottom, a_top * a.bottom())
-  big.multiply_both_sides(a.bottom(), b.top() * bottom, b_top * b.bottom())
   equal_through(
     sum,
     a.top() * b.bottom() + b.top() * a.bottom(),

@@ -89,7 +89,6 @@ pub fn Road.locate(self, station: Station, allowed: Allowed) -> Location {
     }
 
     if allowed.first <= index < allowed.end and stretch.has(station) {
-      prove @occurs(station, allowed, index)
       if found is not none { return :repeated }
       found = driven + station - stretch.first
       spec found_in = index

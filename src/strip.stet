@@ -51,6 +51,8 @@ pub proof fn splitting_keeps_the_area(taper: Taper, left: Span, right: Span, who
       and taper.area(whole) returns total
       and first.plus(second) returns sum {
     spec bottom = 2 * taper.width_bottom()
+
+    // All three areas have that bottom, so it's enough that their tops add up.
     prove taper.area_top(left) + taper.area_top(right) == taper.area_top(whole)
     ratio.tops_add(first, second, sum, taper.area_top(left), taper.area_top(right), bottom)
     ratio.equal_through(sum, taper.area_top(whole), bottom, total.top(), total.bottom())
