@@ -33,15 +33,22 @@ pub data Quantity { amount: Ratio, dimension: Dimension }
 
 pub type QuantityError = mismatch(Dimension, Dimension) | division_by_zero | power_too_large
 
-pub fn Quantity.negated(self) -> Quantity { Quantity { ..self, amount: @amount.negated() } }
+pub fn Quantity.negated(self) -> Quantity {
+  claim result.dimension == @dimension, result.amount.equals(-@amount.top(), @amount.bottom())
+
+  Quantity { ..self, amount: @amount.negated() }
+}
 
 pub fn Quantity.plus(self, other: Quantity) -> Quantity {
   claim fails == (@dimension != other.dimension)
   claim if succeeds { result.dimension == @dimension }
+  claim if succeeds { result.amount.is_sum_of(@amount, other.amount) }
 
   if @dimension != other.dimension { fail QuantityError.mismatch(@dimension, other.dimension) }
   Quantity { amount: @amount.plus(other.amount), dimension: @dimension }
 }
+
+spec fn is_power(power: Int) -> Bool { -(1 << 31) <= power < 1 << 31 }
 
 fn checked_dimension(length_power: Int, weight_power: Int) -> Dimension {
   Dimension {
@@ -51,6 +58,15 @@ fn checked_dimension(length_power: Int, weight_power: Int) -> Dimension {
 }
 
 pub fn Quantity.times(self, other: Quantity) -> Quantity {
+  spec lengths = @dimension.length + other.dimension.length
+  spec weights = @dimension.weight + other.dimension.weight
+  claim succeeds == (is_power(lengths) and is_power(weights))
+  claim if succeeds {
+    result.dimension.length == lengths and result.dimension.weight == weights
+  }
+
+  claim if succeeds { result.amount.is_product_of(@amount, other.amount) }
+
   dimension = checked_dimension(
     @dimension.length + other.dimension.length,
     @dimension.weight + other.dimension.weight,
@@ -59,6 +75,16 @@ pub fn Quantity.times(self, other: Quantity) -> Quantity {
 }
 
 pub fn Quantity.over(self, other: Quantity) -> Quantity {
+  spec lengths = @dimension.length - other.dimension.length
+  spec weights = @dimension.weight - other.dimension.weight
+  claim succeeds == (other.amount.top() != 0 and is_power(lengths) and is_power(weights))
+  claim if succeeds {
+    result.dimension.length == lengths and result.dimension.weight == weights
+  }
+
+  // Multiplying by the divisor gives back what was divided.
+  claim if succeeds { @amount.is_product_of(result.amount, other.amount) }
+
   if other.amount.sign() == 0 { fail QuantityError.division_by_zero }
   dimension = checked_dimension(
     @dimension.length - other.dimension.length,

@@ -10,6 +10,14 @@ pub spec fn Ratio.bottom(self) -> Int { @denominator.value() }
 // Whether this is the same number as top / bottom.
 pub spec fn Ratio.equals(self, top: Int, bottom: Int) -> Bool { @top() * bottom == top * @bottom() }
 
+pub spec fn Ratio.is_sum_of(self, a: Ratio, b: Ratio) -> Bool {
+  @equals(a.top() * b.bottom() + b.top() * a.bottom(), a.bottom() * b.bottom())
+}
+
+pub spec fn Ratio.is_product_of(self, a: Ratio, b: Ratio) -> Bool {
+  @equals(a.top() * b.top(), a.bottom() * b.bottom())
+}
+
 fn divide_exactly(dividend: Integer, divisor: Integer) -> Integer {
   claim result.value() * divisor.value() == dividend.value()
 
@@ -90,11 +98,32 @@ pub fn Ratio.rounded(self, rounding: Round) -> Integer {
   @numerator.div_rounded(@denominator, rounding) else panic("a denominator isn't 0")
 }
 
+// A count of steps, which may be too large for an Int.
+pub spec data Steps { count: Int }
+
+// Whether this is the least multiple of `step` that isn't below `amount`.
+pub spec fn Ratio.is_rounded_up(self, amount: Ratio, step: Ratio) -> Bool {
+  is_multiple = any steps: Steps { @equals(steps.count * step.top(), step.bottom()) }
+
+  // What's spare is spare_top / (@bottom() * amount.bottom()).
+  spare_top = @top() * amount.bottom() - amount.top() * @bottom()
+  is_multiple
+    and 0 <= spare_top
+    and spare_top * step.bottom() < step.top() * @bottom() * amount.bottom()
+}
+
 // Returns the least multiple of `step` that isn't below this number.
 pub fn Ratio.round_up(self, step: Ratio) -> Ratio {
   require step.sign() > 0
 
-  Ratio.new(@over(step).rounded(:ceiling), Integer.from_int(1)).times(step)
+  claim result.is_rounded_up(self, step)
+
+  exact = @over(step)
+  count = exact.rounded(:ceiling)
+  steps = Ratio.new(count, Integer.from_int(1))
+  total = steps.times(step)
+  proof ceiling_is_enough(self, step, exact, count.value(), steps, total)
+  total
 }
 
 // Writes the number with commas and this many decimals. A tie is rounded away from zero.
@@ -129,4 +158,51 @@ pub proof fn tops_add(a: Ratio, b: Ratio, sum: Ratio, a_top: Int, b_top: Int, bo
     a_top + b_top,
     bottom,
   )
+}
+
+// The steps of `round_up` give what it claims.
+proof fn ceiling_is_enough(
+  amount: Ratio,
+  step: Ratio,
+  exact: Ratio,
+  count: Int,
+  steps: Ratio,
+  total: Ratio,
+) {
+  require step.top() > 0, exact.equals(amount.top() * step.bottom(), amount.bottom() * step.top())
+  require big.is_rounded_quotient(count, exact.top(), exact.bottom(), :ceiling)
+  require steps.equals(count, 1), total.is_product_of(steps, step)
+
+  claim total.is_rounded_up(amount, step)
+
+  equal_through(
+    total,
+    steps.top() * step.top(),
+    steps.bottom() * step.bottom(),
+    count * step.top(),
+    step.bottom(),
+  )
+  is_multiple(total, step, Steps { count })
+
+  // What's spare is the same share of a step, whether it's counted in steps or as an amount.
+  spec spare = total.top() * amount.bottom() - amount.top() * total.bottom()
+  same_share(
+    count * exact.bottom() - exact.top(),
+    exact.bottom(),
+    spare * step.bottom(),
+    step.top() * total.bottom() * amount.bottom(),
+  )
+}
+
+proof fn is_multiple(total: Ratio, step: Ratio, witness: Steps) {
+  require total.equals(witness.count * step.top(), step.bottom())
+
+  claim any steps: Steps { total.equals(steps.count * step.top(), step.bottom()) }
+}
+
+// A fraction that's from 0 to just under 1 stays so, however it's written.
+proof fn same_share(top: Int, bottom: Int, other_top: Int, other_bottom: Int) {
+  require 0 <= top < bottom, other_bottom > 0, top * other_bottom == other_top * bottom
+
+  claim 0 <= other_top < other_bottom
 }
