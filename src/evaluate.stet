@@ -1,4 +1,5 @@
 // Works out the value of an expression.
+import big
 import ./alignment { Alignment }
 import ./quantity { Quantity, QuantityError }
 import ./range { Range, Span }
@@ -7,7 +8,7 @@ import ./road { Position, ticks_per_unit }
 import ./source { Mark, Mistake }
 import ./strip { Strip }
 import ./syntax { Expression, Function, Name, Operator }
-import ./units
+import ./units { System }
 
 pub type Value =
   | quantity(Quantity)
@@ -40,10 +41,51 @@ data Definition { value: Value?, mark: Mark }
 pub type AlreadyReported {}
 
 pub type Scope { pub readonly alignment: Alignment, tick: Quantity, names: Map<Text, Definition> }
+  claim @tick.dimension == quantity.length
+  claim @tick.amount.equals(tick_top(@alignment.declared.system), tick_bottom())
+
+// A tick is tick_top / tick_bottom meters: a millionth of 0.3048 m, or of 1 m.
+spec fn tick_top(system: System) -> Int {
+  match system {
+    :us => 3_048
+    :metric => 10_000
+  }
+}
+
+spec fn tick_bottom() -> Int { 10_000_000_000 }
+
+// Whether a quantity is exactly this many of the road's ticks.
+spec fn Scope.is_length(self, amount: Quantity, ticks: Int) -> Bool {
+  amount.dimension == quantity.length
+    and amount.amount.equals(ticks * tick_top(@alignment.declared.system), tick_bottom())
+}
+
+// Whether this is the whole number of ticks that's nearest to a length, with ties away from zero.
+spec fn Scope.is_nearest(self, ticks: Int, length: Quantity) -> Bool {
+  length.dimension == quantity.length
+    and big.is_rounded_quotient(
+      ticks,
+      length.amount.top() * tick_bottom(),
+      length.amount.bottom() * tick_top(@alignment.declared.system),
+      :half_up,
+    )
+}
 
 pub fn Scope.new(take alignment: Alignment) -> Scope {
+  claim identical(result.alignment, alignment)
+
   unit = units.named(alignment.declared.system.length) else panic("a road is in ft or m")
-  tick = Quantity { ..unit, amount: unit.amount.times(ratio.fraction(1, ticks_per_unit)) }
+  share = ratio.fraction(1, ticks_per_unit)
+  tick = Quantity { ..unit, amount: unit.amount.times(share) }
+  proof ratio.tops_multiply(
+    unit.amount,
+    share,
+    tick.amount,
+    tick_top(alignment.declared.system),
+    10_000,
+    1,
+    ticks_per_unit,
+  )
   Scope { alignment, tick, names: Map() }
 }
 
@@ -66,6 +108,8 @@ pub fn Scope.unit(self, written: Name) -> Quantity {
 }
 
 pub fn Scope.distance(self, ticks: Int) -> Quantity {
+  claim @is_length(result, ticks)
+
   Quantity { ..@tick, amount: @tick.amount.times(ratio.whole(ticks)) }
 }
 
@@ -122,7 +166,23 @@ fn Scope.term_of(self, operand: Operand) -> Quantity {
 
 // Moves along the road, to the nearest tick.
 fn Scope.moved(self, from: Position, by: Quantity, mark: Mark) -> Position {
-  ticks = by.measured_in(@tick).rounded(:half_up).add_int(from)
+  claim if succeeds {
+    result <= @alignment.road.length and @is_nearest(result - from, by)
+  }
+
+  claim if fails {
+    every place in 0..=@alignment.road.length { not @is_nearest(place - from, by) }
+  }
+
+  exact = by.measured_in(@tick)
+  nearest = exact.rounded(:half_up)
+  proof ratio.rounds_one_way(
+    exact,
+    nearest.value(),
+    by.amount.top() * tick_bottom(),
+    by.amount.bottom() * tick_top(@alignment.declared.system),
+  )
+  ticks = nearest.add_int(from)
   if ticks.to_int() is some(position) and 0 <= position <= @alignment.road.length {
     return position
   }
@@ -190,6 +250,21 @@ fn except(left: Operand, right: Operand) -> Value {
 }
 
 fn Scope.sum(self, left: Operand, right: Operand, mark: Mark) -> Value {
+  claim if succeeds
+      and (left.value, right.value) is (:place(from), :quantity(by))
+        | (:quantity(by), :place(from)) {
+    result is :place(to) and @is_nearest(to - from, by)
+  }
+
+  claim if (left.value, right.value) is (:quantity(a), :quantity(b)) {
+    succeeds == (a.dimension == b.dimension)
+      and if succeeds {
+        result is :quantity(total)
+          and total.dimension == a.dimension
+          and total.amount.is_sum_of(a.amount, b.amount)
+      }
+  }
+
   match (left.value, right.value) {
     (:place(from), _) => :place(@moved(from, length_of(right), mark))
     (_, :place(from)) => :place(@moved(from, length_of(left), mark))
@@ -200,6 +275,23 @@ fn Scope.sum(self, left: Operand, right: Operand, mark: Mark) -> Value {
 }
 
 fn Scope.difference(self, left: Operand, right: Operand, mark: Mark) -> Value {
+  claim if (left.value, right.value) is (:place(to), :place(from)) {
+    succeeds and result is :quantity(gap) and @is_length(gap, to - from)
+  }
+
+  claim if succeeds and (left.value, right.value) is (:place(from), :quantity(by)) {
+    result is :place(to) and @is_nearest(from - to, by)
+  }
+
+  claim if (left.value, right.value) is (:quantity(a), :quantity(b)) {
+    succeeds == (a.dimension == b.dimension)
+      and if succeeds {
+        result is :quantity(rest)
+          and rest.dimension == a.dimension
+          and a.amount.is_sum_of(rest.amount, b.amount)
+      }
+  }
+
   match (left.value, right.value) {
     (:place(to), :place(from)) => :quantity(@distance(to - from))
     (:place(from), _) => :place(@moved(from, length_of(right).negated(), mark))
@@ -228,6 +320,14 @@ fn Scope.apply(self, operator: Operator, left: Operand, right: Operand) -> Opera
 }
 
 fn Scope.round_up(self, subject: Operand, step: Operand) -> Quantity {
+  claim if @quantity_of(subject) returns needed and @quantity_of(step) returns load {
+    succeeds == (needed.dimension == load.dimension and load.amount.top() > 0)
+      and if succeeds {
+        result.dimension == needed.dimension
+          and result.amount.is_rounded_up(needed.amount, load.amount)
+      }
+  }
+
   amount = @quantity_of(subject)
   multiple = @quantity_of(step)
   if multiple.dimension != amount.dimension { fail step.is_not(amount.dimension.describe()) }

@@ -206,3 +206,37 @@ proof fn same_share(top: Int, bottom: Int, other_top: Int, other_bottom: Int) {
 
   claim 0 <= other_top < other_bottom
 }
+
+// A number has just one nearest whole number, however it's written.
+pub proof fn rounds_one_way(number: Ratio, nearest: Int, top: Int, bottom: Int) {
+  require bottom > 0, number.equals(top, bottom)
+  require big.is_rounded_quotient(nearest, number.top(), number.bottom(), :half_up)
+
+  claim big.is_rounded_quotient(nearest, top, bottom, :half_up)
+  claim every other: Int {
+    other == nearest or not big.is_rounded_quotient(other, top, bottom, :half_up)
+  }
+}
+
+// Fractions are multiplied by multiplying their tops and their bottoms, however they're written.
+pub proof fn tops_multiply(
+  a: Ratio,
+  b: Ratio,
+  product: Ratio,
+  a_top: Int,
+  a_bottom: Int,
+  b_top: Int,
+  b_bottom: Int,
+) {
+  require a.equals(a_top, a_bottom), b.equals(b_top, b_bottom), product.is_product_of(a, b)
+
+  claim product.equals(a_top * b_top, a_bottom * b_bottom)
+
+  equal_through(
+    product,
+    a.top() * b.top(),
+    a.bottom() * b.bottom(),
+    a_top * b_top,
+    a_bottom * b_bottom,
+  )
+}

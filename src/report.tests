@@ -32,6 +32,8 @@ test "quantities are exact, and print in the road's units unless asked" {
     ("1 ft / 1 yd as %", "33.33 %"),
     ("round_up(1 ton / 3 * 3, 1 ton)", "1.00 ton"),
     ("round_up(20.001 ton, 5 ton)", "25.00 ton"),
+    ("round_up(-7 ton, 5 ton)", "-5.00 ton"),
+    ("round_up(1 t, 1 ton)", "2.00 ton"),
   ])
   expect outcome("road 0+000 to 1+000 in m\nprint 100 m2 * 50 mm * 2.4 t/m3")
     == "100 m2 * 50 mm * 2.4 t/m3 12.00 t"
@@ -51,6 +53,18 @@ test "arithmetic on stations follows real distance" {
     ("10+00 - 1 in", "4: this moves a station off the road"),
     ("10+00 + 99999999999999999999 mi", "4: this moves a station off the road"),
   ])
+}
+
+test "a moved station lands on the nearest millionth, and a tie goes the longer way" {
+  expect_all([
+    ("20+00 + 0.00000049 ft", "20+00"),
+    ("20+00 + 0.0000005 ft", "20+00.000001"),
+    ("20+00 - 0.0000005 ft", "19+99.999999"),
+    ("20+00 + -0.0000005 ft", "19+99.999999"),
+    ("50+00 + 0.0000005 ft", "4: this moves a station off the road"),
+    ("11+00 - 100 ft", "10+00"),
+  ])
+  expect outcome("road 0+000 to 1+000 in m\nprint \"\" 0+100 + 1 ft") == "0+100.3048"
 }
 
 test "a range is measured along the road, and shown with its stations" {

@@ -44,6 +44,11 @@ fn kilograms_in(word: Str) -> Ratio? {
 
 // Returns one of the unit that a word names, such as ft, yd2 or lb.
 pub fn named(word: Str) -> Quantity? {
+  // Every length along a road is measured in one of these two.
+  claim if word == "ft" { result is some(foot) and foot.amount.equals(3_048, 10_000) }
+  claim if word == "m" { result is some(meter) and meter.amount.equals(1, 1) }
+  claim if word == "ft" or word == "m" { result?.dimension == quantity.length }
+
   if meters_in(word) is some(amount) { return Quantity { amount, dimension: quantity.length } }
   if kilograms_in(word) is some(amount) { return Quantity { amount, dimension: quantity.weight } }
   if word.strip_suffix("2") is some(base) and meters_in(base) is some(side) {
