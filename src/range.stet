@@ -1,6 +1,8 @@
 // Parts of the road, by real distance. Nothing here knows about breaks, so no break can affect it.
 import ./road { Position, max_ticks }
 
+part proofs/range
+
 // An unbroken piece of road.
 pub data Span { from: Position, to: Position } where from < to
 
@@ -34,7 +36,24 @@ pub fn between(from: Position, to: Position) -> Range {
   Range { spans: if from < to { [Span { from, to }] } else { [] } }
 }
 
-pub fn Range.length(self) -> Int { @spans.sum(span => span.to - span.from) }
+// How many of the longest road's ticks are in the range, counted one by one.
+pub spec fn Range.tick_count(self) -> Int {
+  range_list(0, max_ticks).sum(tick => if covers(@spans, tick) { 1 } else { 0 })
+}
+
+pub fn Range.length(self) -> Int {
+  claim result == @tick_count()
+
+  proof sum_by_spans(@spans, max_ticks, _ => 1, span => span.to - span.from)
+  @spans.sum(span => span.to - span.from)
+}
+
+// A range's parts inside and outside any other range are together as long as the whole.
+pub proof fn cutting_keeps_the_length(whole: Range, cut: Range) {
+  claim if whole.within(cut) returns inside and whole.except(cut) returns outside {
+    inside.tick_count() + outside.tick_count() == whole.tick_count()
+  }
+}
 
 pub fn Range.within(self, other: Range) -> Range {
   claim every tick: Int {
@@ -93,6 +112,8 @@ pub fn Range.plus(self, other: Range) -> Range {
       covers(result.spans, tick) == (covers(@spans, tick) or covers(other.spans, tick))
     }
   }
+
+  claim if succeeds { result.tick_count() == @tick_count() + other.tick_count() }
 
   shared = @within(other)
   if shared.spans.first() is some(span) {
