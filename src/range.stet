@@ -78,7 +78,7 @@ pub fn Range.within(self, other: Range) -> Range {
 }
 
 // Returns every place that isn't in this range, on the longest possible road.
-fn Range.outside(self) -> Range {
+pub fn Range.outside(self) -> Range {
   claim every tick: Int {
     covers(result.spans, tick) == (0 <= tick < max_ticks and not covers(@spans, tick))
   }

@@ -1,6 +1,9 @@
 // Paved surfaces: ranges with a width that's constant or tapers evenly along real distance.
-import ./range { Range, Span }
+import ./range { Range, Span, covers }
 import ./ratio { Ratio }
+import ./road { max_ticks }
+
+part proofs/strip
 
 // A width that changes evenly from one end of a span to the other. It may stay the same.
 pub data Taper { span: Span, first_width: Ratio, last_width: Ratio }
@@ -66,6 +69,38 @@ data Piece { taper: Frozen<Taper>, kept: Range }
 // running total holds every earlier total's pieces.
 pub type Strip { pieces: List<Frozen<Piece>> }
 
+// A denominator for adding areas. It suits a strip if every taper's own denominator divides it.
+pub spec data Scale { bottom: Int }
+
+pub spec fn Taper.suits(self, scale: Scale) -> Bool {
+  scale.bottom > 0 and scale.bottom == @factor(scale) * 2 * @width_bottom()
+}
+
+spec fn Taper.factor(self, scale: Scale) -> Int { scale.bottom / (2 * @width_bottom()) }
+
+// The area of the one tick of a taper that begins at `tick`, times the scale.
+pub spec fn Taper.paved(self, tick: Int, scale: Scale) -> Int {
+  @factor(scale) * (@width_top(tick) + @width_top(tick + 1))
+}
+
+spec fn Piece.paved(self, tick: Int, scale: Scale) -> Int {
+  if covers(@kept.spans, tick) { @taper.paved(tick, scale) } else { 0 }
+}
+
+pub spec fn Strip.suits(self, scale: Scale) -> Bool {
+  scale.bottom > 0 and every piece in @pieces { piece.taper.suits(scale) }
+}
+
+// The area that a strip has beside one tick of road, times the scale.
+pub spec fn Strip.paved(self, tick: Int, scale: Scale) -> Int {
+  @pieces.sum(piece => piece.paved(tick, scale))
+}
+
+// The area that it has beside all of the longest road's ticks, added one by one.
+pub spec fn Strip.all_paved(self, scale: Scale) -> Int {
+  range_list(0, max_ticks).sum(tick => @paved(tick, scale))
+}
+
 // Lays a taper along each unbroken part of a range.
 pub fn Strip.new(along: Range, first_width: Ratio, last_width: Ratio) -> Strip {
   pieces = along.spans.map(span => Frozen.of(Piece {
@@ -76,27 +111,117 @@ pub fn Strip.new(along: Range, first_width: Ratio, last_width: Ratio) -> Strip {
   Strip { pieces }
 }
 
-pub fn Strip.plus(self, other: Strip) -> Strip { Strip { pieces: @pieces + other.pieces } }
+pub fn Strip.plus(self, other: Strip) -> Strip {
+  claim every scale: Scale {
+    result.suits(scale) == (@suits(scale) and other.suits(scale))
+  }
 
-fn Strip.keeping(self, keep: fn(Range) -> Range) -> Strip {
+  claim every scale: Scale {
+    every tick: Int {
+      result.paved(tick, scale) == @paved(tick, scale) + other.paved(tick, scale)
+    }
+  }
+
+  Strip { pieces: @pieces + other.pieces }
+}
+
+pub fn Strip.within(self, part: Range) -> Strip {
+  claim every scale: Scale {
+    if @suits(scale) { result.suits(scale) }
+  }
+
+  claim every scale: Scale {
+    every tick: Int {
+      result.paved(tick, scale) == if covers(part.spans, tick) { @paved(tick, scale) } else { 0 }
+    }
+  }
+
   var pieces = List<Frozen<Piece>>()
-  for piece in @pieces {
-    kept = keep(piece.kept)
+  for done, piece in @pieces {
+    invariant every scale: Scale {
+      every tick: Int {
+        pieces.sum(one => one.paved(tick, scale))
+          == if covers(part.spans, tick) {
+            @pieces[..done].sum(one => one.paved(tick, scale))
+          } else {
+            0
+          }
+      }
+    }
+
+    kept = piece.kept.within(part)
     if not kept.spans.is_empty() { pieces.push(Frozen.of(Piece { taper: piece.taper, kept })) }
   }
 
   Strip { pieces }
 }
 
-pub fn Strip.within(self, part: Range) -> Strip { @keeping(kept => kept.within(part)) }
+pub fn Strip.except(self, part: Range) -> Strip {
+  claim every scale: Scale {
+    if @suits(scale) { result.suits(scale) }
+  }
 
-pub fn Strip.except(self, part: Range) -> Strip { @keeping(kept => kept.except(part)) }
+  claim every scale: Scale {
+    every tick: Int {
+      result.paved(tick, scale) == if covers(part.spans, tick) { 0 } else { @paved(tick, scale) }
+    }
+  }
+
+  @within(part.outside())
+}
 
 // Returns the area, as width times length in ticks.
 pub fn Strip.area(self) -> Ratio {
+  claim every scale: Scale {
+    if @suits(scale) { result.equals(@all_paved(scale), scale.bottom) }
+  }
+
   var total = ratio.whole(0)
-  for piece in @pieces {
-    for span in piece.kept.spans { total = total.plus(piece.taper.area(span)) }
+  for done, piece in @pieces {
+    invariant every scale: Scale {
+      if @suits(scale) { total.equals(paved_by(@pieces[..done], scale), scale.bottom) }
+    }
+
+    for at, span in piece.kept.spans {
+      invariant every scale: Scale {
+        if @suits(scale) {
+          total.equals(
+            paved_by(@pieces[..done], scale)
+              + piece.taper.paved_along(piece.kept.spans[..at], scale),
+            scale.bottom,
+          )
+        }
+      }
+
+      area = piece.taper.area(span)
+      next = total.plus(area)
+      prove every scale: Scale {
+        if @suits(scale) {
+          next.equals(
+            paved_by(@pieces[..done], scale)
+              + piece.taper.paved_along(piece.kept.spans[..at + 1], scale),
+            scale.bottom,
+          )
+        }
+      } by {
+        one_more_span(
+          piece.taper,
+          piece.kept.spans,
+          at,
+          scale,
+          paved_by(@pieces[..done], scale),
+          total,
+          area,
+          next,
+        )
+      }
+
+      total = next
+    }
+  }
+
+  prove every scale: Scale { paved_by(@pieces, scale) == @all_paved(scale) } by {
+    by_pieces_or_ticks(@pieces, scale)
   }
 
   total
