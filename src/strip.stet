@@ -103,6 +103,16 @@ pub spec fn Strip.all_paved(self, scale: Scale) -> Int {
 
 // Lays a taper along each unbroken part of a range.
 pub fn Strip.new(along: Range, first_width: Ratio, last_width: Ratio) -> Strip {
+  claim every scale: Scale {
+    every tick: Int {
+      result.paved(tick, scale) == along.spans.sum(span => if span.from <= tick < span.to {
+        Taper { span, first_width, last_width }.paved(tick, scale)
+      } else {
+        0
+      })
+    }
+  }
+
   pieces = along.spans.map(span => Frozen.of(Piece {
     taper: Frozen.of(Taper { span, first_width, last_width }),
     kept: range.between(span.from, span.to),
@@ -225,4 +235,65 @@ pub fn Strip.area(self) -> Ratio {
   }
 
   total
+}
+
+// A strip's parts inside and outside any range have exactly the area of the whole.
+pub proof fn cutting_keeps_the_area(whole: Strip, cut: Range) {
+  claim if whole.within(cut) returns inside
+      and whole.except(cut) returns outside
+      and whole.area() returns total
+      and inside.area() returns first
+      and outside.area() returns second {
+    total.is_sum_of(first, second)
+  }
+
+  if whole.within(cut) returns inside
+      and whole.except(cut) returns outside
+      and whole.area() returns total
+      and inside.area() returns first
+      and outside.area() returns second {
+    spec scale = common_scale(whole.pieces)
+    common_scale_suits(whole.pieces)
+    areas_add(whole, inside, outside, scale, total, first, second)
+  }
+}
+
+// Two strips that are joined have exactly the sum of their areas.
+pub proof fn joining_keeps_the_area(one: Strip, other: Strip) {
+  claim if one.plus(other) returns both
+      and both.area() returns total
+      and one.area() returns first
+      and other.area() returns second {
+    total.is_sum_of(first, second)
+  }
+
+  if one.plus(other) returns both
+      and both.area() returns total
+      and one.area() returns first
+      and other.area() returns second {
+    spec scale = common_scale(both.pieces)
+    common_scale_suits(both.pieces)
+    areas_add(both, one, other, scale, total, first, second)
+  }
+}
+
+// Before any cut, a strip's area is its length times the mean of its two widths.
+pub proof fn area_is_length_times_mean_width(along: Range, first: Ratio, last: Ratio) {
+  spec widths = first.top() * last.bottom() + last.top() * first.bottom()
+  spec bottom = 2 * first.bottom() * last.bottom()
+  claim if Strip.new(along, first, last) returns laid
+      and laid.area() returns total
+      and along.length() returns length {
+    total.equals(length * widths, bottom)
+  }
+
+  if Strip.new(along, first, last) returns laid
+      and laid.area() returns total
+      and along.length() returns length {
+    spec scale = common_scale(laid.pieces)
+    common_scale_suits(laid.pieces)
+    by_pieces_or_ticks(laid.pieces, scale)
+    whole_tapers(laid.pieces, along.spans, first, last, scale)
+    ratio.equal_through(total, paved_by(laid.pieces, scale), scale.bottom, length * widths, bottom)
+  }
 }

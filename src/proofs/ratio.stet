@@ -104,3 +104,21 @@ pub proof fn tops_multiply(
     a_bottom * b_bottom,
   )
 }
+
+// The converse of `tops_add`.
+pub proof fn sum_by_tops(a: Ratio, b: Ratio, sum: Ratio, a_top: Int, b_top: Int, bottom: Int) {
+  require bottom > 0,
+    a.equals(a_top, bottom),
+    b.equals(b_top, bottom),
+    sum.equals(a_top + b_top, bottom)
+
+  claim sum.is_sum_of(a, b)
+
+  equal_through(
+    sum,
+    a_top + b_top,
+    bottom,
+    a.top() * b.bottom() + b.top() * a.bottom(),
+    a.bottom() * b.bottom(),
+  )
+}

@@ -92,3 +92,114 @@ proof fn by_pieces_or_ticks(pieces: [Frozen<Piece>], scale: Scale) {
     by_spans_or_ticks(last, scale)
   }
 }
+
+// Every strip has a scale that suits it: the product of its tapers' denominators.
+spec fn common_scale(pieces: [Frozen<Piece>]) -> Scale {
+  last = pieces.last() else return Scale { bottom: 1 }
+  Scale { bottom: common_scale(pieces[..pieces.size - 1]).bottom * (2 * last.taper.width_bottom()) }
+}
+
+proof fn common_scale_suits(pieces: [Frozen<Piece>]) {
+  decreases pieces.size
+
+  claim common_scale(pieces).bottom > 0
+  claim every piece in pieces { piece.taper.suits(common_scale(pieces)) }
+
+  if pieces.last() is some(last) {
+    spec earlier = pieces[..pieces.size - 1]
+    spec bottom = 2 * last.taper.width_bottom()
+    common_scale_suits(earlier)
+    a_multiple_suits(last.taper, common_scale(earlier).bottom, common_scale(pieces))
+    prove every piece in earlier { piece.taper.suits(common_scale(pieces)) } by {
+      a_multiple_suits(
+        piece.taper,
+        piece.taper.factor(common_scale(earlier)) * bottom,
+        common_scale(pieces),
+      )
+    }
+  }
+}
+
+proof fn a_multiple_suits(taper: Taper, factor: Int, scale: Scale) {
+  require scale.bottom > 0, scale.bottom == factor * (2 * taper.width_bottom())
+
+  claim taper.suits(scale)
+}
+
+// If two strips make up a third beside every tick, their areas make up its area.
+proof fn areas_add(
+  whole: Strip,
+  one: Strip,
+  other: Strip,
+  scale: Scale,
+  total: Ratio,
+  first: Ratio,
+  second: Ratio,
+) {
+  require scale.bottom > 0
+  require every tick in 0..max_ticks {
+    whole.paved(tick, scale) == one.paved(tick, scale) + other.paved(tick, scale)
+  }
+
+  require total.equals(whole.all_paved(scale), scale.bottom)
+  require first.equals(one.all_paved(scale), scale.bottom),
+    second.equals(other.all_paved(scale), scale.bottom)
+
+  claim total.is_sum_of(first, second)
+
+  prove whole.all_paved(scale) == one.all_paved(scale) + other.all_paved(scale)
+
+  ratio.sum_by_tops(
+    first,
+    second,
+    total,
+    one.all_paved(scale),
+    other.all_paved(scale),
+    scale.bottom,
+  )
+}
+
+// The area of pieces that haven't been cut, in terms of their lengths.
+proof fn whole_tapers(
+  pieces: [Frozen<Piece>],
+  spans: [Span],
+  first: Ratio,
+  last: Ratio,
+  scale: Scale,
+) {
+  require pieces.size == spans.size
+  require every i, piece in pieces {
+    piece.taper.suits(scale)
+      and identical(piece.taper.first_width, first)
+      and identical(piece.taper.last_width, last)
+      and piece.taper.span == spans[i]
+      and piece.kept.spans == [spans[i]]
+  }
+
+  decreases pieces.size
+
+  claim paved_by(pieces, scale) * (2 * first.bottom() * last.bottom())
+    == spans.sum(span => span.to - span.from)
+      * (first.top() * last.bottom() + last.top() * first.bottom()) * scale.bottom
+
+  if pieces.last() is some(piece) {
+    whole_tapers(pieces[..pieces.size - 1], spans[..spans.size - 1], first, last, scale)
+    whole_taper(piece.taper, scale)
+    prove paved_by(pieces, scale)
+      == paved_by(pieces[..pieces.size - 1], scale) + piece.taper.paved_in(piece.taper.span, scale)
+    prove spans.sum(span => span.to - span.from)
+      == spans[..spans.size - 1].sum(span => span.to - span.from)
+        + piece.taper.span.to
+        - piece.taper.span.from
+  }
+}
+
+proof fn whole_taper(taper: Taper, scale: Scale) {
+  require taper.suits(scale)
+
+  spec first = taper.first_width
+  spec last = taper.last_width
+  claim taper.paved_in(taper.span, scale) * (2 * first.bottom() * last.bottom())
+    == (taper.span.to - taper.span.from)
+      * (first.top() * last.bottom() + last.top() * first.bottom()) * scale.bottom
+}
