@@ -2,13 +2,15 @@
 import big
 import ./alignment { Alignment }
 import ./quantity { Quantity, QuantityError }
-import ./range { Range, Span }
+import ./range { Range, Span, covers }
 import ./ratio { Ratio }
 import ./road { Position, ticks_per_unit }
 import ./source { Mark, Mistake }
 import ./strip { Strip }
 import ./syntax { Expression, Function, Name, Operator }
 import ./units { System }
+
+part proofs/evaluate
 
 pub type Value =
   | quantity(Quantity)
@@ -114,6 +116,9 @@ pub fn Scope.distance(self, ticks: Int) -> Quantity {
 }
 
 pub fn Scope.area(self, surface: Strip) -> Quantity {
+  claim result.dimension == quantity.area
+  claim if surface.area() returns in_ticks { result.amount.is_product_of(in_ticks, @tick.amount) }
+
   Quantity { amount: surface.area().times(@tick.amount), dimension: quantity.area }
 }
 
@@ -130,6 +135,10 @@ fn Scope.quantity_of(self, operand: Operand) -> Quantity {
 fn length_of(operand: Operand) -> Quantity {
   if operand.value is :quantity(amount) and amount.dimension == quantity.length { return amount }
   fail operand.is_not("a length")
+}
+
+spec fn is_width(width: Quantity) -> Bool {
+  width.dimension == quantity.length and width.amount.top() >= 0
 }
 
 fn width_of(operand: Operand) -> Ratio {
@@ -258,11 +267,7 @@ fn Scope.sum(self, left: Operand, right: Operand, mark: Mark) -> Value {
 
   claim if (left.value, right.value) is (:quantity(a), :quantity(b)) {
     succeeds == (a.dimension == b.dimension)
-      and if succeeds {
-        result is :quantity(total)
-          and total.dimension == a.dimension
-          and total.amount.is_sum_of(a.amount, b.amount)
-      }
+      and if succeeds { result is :quantity(total) and total.is_sum_of(a, b) }
   }
 
   match (left.value, right.value) {
@@ -285,11 +290,7 @@ fn Scope.difference(self, left: Operand, right: Operand, mark: Mark) -> Value {
 
   claim if (left.value, right.value) is (:quantity(a), :quantity(b)) {
     succeeds == (a.dimension == b.dimension)
-      and if succeeds {
-        result is :quantity(rest)
-          and rest.dimension == a.dimension
-          and a.amount.is_sum_of(rest.amount, b.amount)
-      }
+      and if succeeds { result is :quantity(rest) and a.is_sum_of(rest, b) }
   }
 
   match (left.value, right.value) {
@@ -300,6 +301,68 @@ fn Scope.difference(self, left: Operand, right: Operand, mark: Mark) -> Value {
 }
 
 fn Scope.apply(self, operator: Operator, left: Operand, right: Operand) -> Operand {
+  claim if operator is :to and (left.value, right.value) is (:place(from), :place(to)) {
+    succeeds == (from <= to)
+      and if succeeds {
+        result.value is :range(part)
+          and part.tick_count() == to - from
+          and every tick: Int { covers(part.spans, tick) == (from <= tick < to) }
+      }
+  }
+
+  claim if operator is :within | :except
+      and (left.value, right.value) is (:range(whole), :range(cut)) {
+    succeeds and result.value is :range(part) and every tick: Int {
+      covers(part.spans, tick)
+        == (covers(whole.spans, tick) and covers(cut.spans, tick) == (operator is :within))
+    }
+  }
+
+  claim if operator is :within | :except
+      and (left.value, right.value) is (:strip(whole), :range(cut)) {
+    succeeds and result.value is :strip(part) and every scale: strip.Scale {
+      every tick: Int {
+        part.paved(tick, scale)
+          == if covers(cut.spans, tick) == (operator is :within) {
+            whole.paved(tick, scale)
+          } else {
+            0
+          }
+      }
+    }
+  }
+
+  claim if operator is :plus and (left.value, right.value) is (:range(one), :range(other)) {
+    fails == any tick: Int { covers(one.spans, tick) and covers(other.spans, tick) }
+  }
+
+  claim if succeeds
+      and operator is :times | :over
+      and @quantity_of(left) returns a
+      and @quantity_of(right) returns b {
+    result.value is :quantity(c)
+      and if operator is :times { c.is_product_of(a, b) } else { a.is_product_of(c, b) }
+  }
+
+  claim if succeeds
+      and operator is :to
+      and (left.value, right.value) is (:quantity(a), :quantity(b)) {
+    is_width(a)
+      and is_width(b)
+      and result.value is :widths(first, last)
+      and identical((first, last), (a.amount, b.amount))
+  }
+
+  claim if succeeds and operator is :width {
+    left.value is :range(along) and result.value is :strip(laid) and match right.value {
+      :quantity(width) =>
+        is_width(width) and identical(laid, Strip.new(along, width.amount, width.amount))
+      :widths(first, last) =>
+        along.spans.size <= 1 and identical(laid, Strip.new(along, first, last))
+      else => false
+    }
+  }
+
   mark = left.mark.through(right.mark)
   value: Value = match operator {
     :width => :strip(strip_along(left, right))
@@ -317,6 +380,44 @@ fn Scope.apply(self, operator: Operator, left: Operand, right: Operand) -> Opera
   }
 
   Operand { value, mark }
+}
+
+// `X within R` and `X except R` add up to X, whether that's a range or a strip.
+pub proof fn a_cut_keeps_the_total(scope: Scope, whole: Operand, cut: Operand) {
+  claim if scope.apply(:within, whole, cut) returns inside
+      and scope.apply(:except, whole, cut) returns outside
+      and scope.quantity_of(whole) returns total
+      and scope.quantity_of(inside) returns first
+      and scope.quantity_of(outside) returns second {
+    total.is_sum_of(first, second)
+  }
+
+  if cut.value is :range(part) {
+    if whole.value is :range(road) { range.cutting_keeps_the_length(road, part) }
+    if whole.value is :strip(surface) { strip.cutting_keeps_the_area(surface, part) }
+  }
+
+  if scope.apply(:within, whole, cut) returns inside
+      and scope.apply(:except, whole, cut) returns outside {
+    lengths_add(scope, whole, inside, outside)
+    areas_add(scope, whole, inside, outside)
+  }
+}
+
+// `A + B` is the sum of A and B, whether they're ranges, strips or quantities.
+pub proof fn a_join_keeps_the_total(scope: Scope, one: Operand, other: Operand) {
+  claim if scope.apply(:plus, one, other) returns both
+      and scope.quantity_of(both) returns total
+      and scope.quantity_of(one) returns first
+      and scope.quantity_of(other) returns second {
+    total.is_sum_of(first, second)
+  }
+
+  if (one.value, other.value) is (:strip(a), :strip(b)) { strip.joining_keeps_the_area(a, b) }
+  if scope.apply(:plus, one, other) returns both {
+    lengths_add(scope, both, one, other)
+    areas_add(scope, both, one, other)
+  }
 }
 
 fn Scope.round_up(self, subject: Operand, step: Operand) -> Quantity {

@@ -31,6 +31,16 @@ pub fn Dimension.describe(self) -> Text {
 // The amount is in meters and kilograms, whichever units it was written in.
 pub data Quantity { amount: Ratio, dimension: Dimension }
 
+pub spec fn Quantity.is_sum_of(self, a: Quantity, b: Quantity) -> Bool {
+  @dimension == a.dimension and @dimension == b.dimension and @amount.is_sum_of(a.amount, b.amount)
+}
+
+pub spec fn Quantity.is_product_of(self, a: Quantity, b: Quantity) -> Bool {
+  @dimension.length == a.dimension.length + b.dimension.length
+    and @dimension.weight == a.dimension.weight + b.dimension.weight
+    and @amount.is_product_of(a.amount, b.amount)
+}
+
 pub type QuantityError = mismatch(Dimension, Dimension) | division_by_zero | power_too_large
 
 pub fn Quantity.negated(self) -> Quantity {

@@ -122,3 +122,27 @@ pub proof fn sum_by_tops(a: Ratio, b: Ratio, sum: Ratio, a_top: Int, b_top: Int,
     a.bottom() * b.bottom(),
   )
 }
+
+// A sum is still a sum when all three of its numbers are multiplied by a fourth.
+pub proof fn times_distributes(
+  a: Ratio,
+  b: Ratio,
+  sum: Ratio,
+  by: Ratio,
+  a_by: Ratio,
+  b_by: Ratio,
+  sum_by: Ratio,
+) {
+  require sum.is_sum_of(a, b)
+  require a_by.is_product_of(a, by), b_by.is_product_of(b, by), sum_by.is_product_of(sum, by)
+
+  claim sum_by.is_sum_of(a_by, b_by)
+
+  spec bottom = a.bottom() * b.bottom()
+  spec a_top = a.top() * b.bottom()
+  spec b_top = b.top() * a.bottom()
+  tops_multiply(a, by, a_by, a_top, bottom, by.top(), by.bottom())
+  tops_multiply(b, by, b_by, b_top, bottom, by.top(), by.bottom())
+  tops_multiply(sum, by, sum_by, a_top + b_top, bottom, by.top(), by.bottom())
+  sum_by_tops(a_by, b_by, sum_by, a_top * by.top(), b_top * by.top(), bottom * by.bottom())
+}
