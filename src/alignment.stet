@@ -1,6 +1,6 @@
 // The road as the file declares it. This module turns written stations into places and back, and
 // explains each station that it refuses.
-import ./road { Allowed, Marker, Position, Road, Side, Station, Stretch }
+import ./road { Allowed, Marker, Position, Road, Side, Station, Stretch, max_ticks }
 import ./source { Mark, Mistake, Note }
 import ./syntax { BreakLine, Name, QualifiedStation, RoadLine, StationLiteral }
 
@@ -9,6 +9,49 @@ pub type Alignment {
   pub readonly declared: RoadLine,
   breaks: List<BreakLine>,
   break_indexes: Map<Text, Size>,
+}
+  // The road's stretches are the ones that the road and break lines declare.
+  claim @road.stretches.size == @breaks.size + 1
+  claim every i, stretch in @road.stretches {
+    stretch.first == first_station(@declared, @breaks, i)
+      and stretch.last == last_station(@declared, @breaks, i)
+  }
+  claim indexes_names(@break_indexes, @breaks)
+
+// Once this many breaks have been passed, the numbering runs from first_station to last_station.
+spec fn first_station(declared: RoadLine, breaks: [BreakLine], passed: Int) -> Int {
+  if breaks.get(passed - 1) is some(jump) { jump.ahead.station } else { declared.first.station }
+}
+
+spec fn last_station(declared: RoadLine, breaks: [BreakLine], passed: Int) -> Int {
+  if breaks.get(passed) is some(jump) { jump.back.station } else { declared.last.station }
+}
+
+// The real distance to a station, as a surveyor works it out: the difference in the numbering, less
+// all that the breaks on the way have jumped.
+spec fn distance(declared: RoadLine, passed: [BreakLine], station: Int) -> Int {
+  station - declared.first.station - passed.sum(jump => jump.ahead.station - jump.back.station)
+}
+
+spec fn indexes_names(indexes: Map<Text, Size>, breaks: [BreakLine]) -> Bool {
+  (every i, jump in breaks { indexes.get(jump.name.text) == i })
+    and every name, i in indexes { i < breaks.size and breaks[i].name.text == name }
+}
+
+// Whether a road line and its break lines keep all the rules for them.
+spec fn is_a_road(declared: RoadLine, breaks: [BreakLine]) -> Bool {
+  digits = declared.first.notation.digits
+  declared.last.notation.digits == digits
+    and (every i, jump in breaks {
+      jump.back.notation.digits == digits
+        and jump.ahead.notation.digits == digits
+        and jump.back.station != jump.ahead.station
+        and every earlier in 0..i { breaks[earlier].name.text != jump.name.text }
+    })
+    and (every i in 0..=breaks.size {
+      first_station(declared, breaks, i) < last_station(declared, breaks, i)
+    })
+    and distance(declared, breaks, declared.last.station) <= max_ticks
 }
 
 fn check_notation(literal: StationLiteral, declared: RoadLine) {
@@ -34,9 +77,25 @@ fn extend(edit built: Road, first: StationLiteral, last: StationLiteral) {
 }
 
 pub fn Alignment.new(declared: RoadLine, breaks: [BreakLine]) -> Alignment {
+  claim succeeds == is_a_road(declared, breaks)
+  claim if succeeds { result.declared == declared and result.breaks == breaks }
+  claim if succeeds {
+    result.road.length == distance(declared, breaks, declared.last.station)
+  }
+
   check_notation(declared.last, declared)
   var built = Road.new(), break_indexes = Map<Text, Size>(), first = declared.first
   for index, jump in breaks {
+    invariant built.stretches.size == index, first.station == first_station(declared, breaks, index)
+    invariant every i, stretch in built.stretches {
+      stretch.first == first_station(declared, breaks, i)
+        and stretch.last == last_station(declared, breaks, i)
+    }
+
+    invariant built.length == distance(declared, breaks[..index], first.station)
+    invariant indexes_names(break_indexes, breaks[..index])
+
+    proof if is_a_road(declared, breaks) { the_end_is_furthest(declared, breaks, index) }
     check_notation(jump.back, declared)
     check_notation(jump.ahead, declared)
     if break_indexes.get(jump.name.text) is some(earlier) {
@@ -154,4 +213,19 @@ pub fn Alignment.resolve(self, place: QualifiedStation, mark: Mark) -> Position 
     :missing => fail @explain_missing(place.literal, mark)
     :repeated => fail @explain_repeated(place.literal, allowed, mark)
   }
+}
+
+// If every stretch runs forward, none ends further along than the road does.
+proof fn the_end_is_furthest(declared: RoadLine, breaks: [BreakLine], passed: Int) {
+  require 0 <= passed <= breaks.size
+  require every i in 0..=breaks.size {
+    first_station(declared, breaks, i) < last_station(declared, breaks, i)
+  }
+
+  decreases breaks.size - passed
+
+  claim distance(declared, breaks[..passed], last_station(declared, breaks, passed))
+    <= distance(declared, breaks, declared.last.station)
+
+  if passed < breaks.size { the_end_is_furthest(declared, breaks, passed + 1) }
 }

@@ -30,6 +30,7 @@ pub type TooLong {}
 pub fn Road.new() -> Road { Road {} }
 
 pub fn Road.extend(edit self, stretch: Stretch) {
+  claim succeeds == (old @length + stretch.last - stretch.first <= max_ticks)
   claim if succeeds { @stretches == old @stretches + [stretch] }
 
   @length = Position.of(@length + stretch.length()) else fail TooLong {}
