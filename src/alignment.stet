@@ -4,6 +4,8 @@ import ./road { Allowed, Marker, Position, Road, Side, Station, Stretch, max_tic
 import ./source { Mark, Mistake, Note }
 import ./syntax { BreakLine, Name, QualifiedStation, RoadLine, StationLiteral }
 
+part proofs/alignment
+
 pub type Alignment {
   pub readonly road: Road,
   pub readonly declared: RoadLine,
@@ -120,7 +122,40 @@ fn Alignment.break_index(self, name: Name) -> Size {
   @break_indexes.get(name.text) else fail name.mark.mistake("there's no break named {name.text}")
 }
 
+// Whether a break with this name is among those with an index in from..to.
+spec fn Alignment.has_break(self, name: Name, from: Int, to: Int) -> Bool {
+  any i, jump in @breaks { from <= i < to and jump.name.text == name.text }
+}
+
+// Whether a station has this road's notation, and its qualifiers name breaks that exist.
+spec fn Alignment.understands(self, place: QualifiedStation) -> Bool {
+  place.literal.notation.digits == @declared.first.notation.digits
+    and (if place.after is some(name) { @has_break(name, 0, @breaks.size) } else { true })
+    and (if place.before is some(name) { @has_break(name, 0, @breaks.size) } else { true })
+}
+
+// Whether someone who has passed this many breaks is after and before those that a station names.
+spec fn Alignment.fits_qualifiers(self, place: QualifiedStation, passed: Int) -> Bool {
+  (if place.after is some(name) { @has_break(name, 0, passed) } else { true })
+    and (if place.before is some(name) { @has_break(name, passed, @breaks.size) } else { true })
+}
+
+// Whether the numbering reaches a station once this many breaks have been passed.
+spec fn Alignment.numbers(self, station: Int, passed: Int) -> Bool {
+  first_station(@declared, @breaks, passed) <= station <= last_station(@declared, @breaks, passed)
+}
+
+spec fn Alignment.could_mean(self, place: QualifiedStation, passed: Int) -> Bool {
+  @numbers(place.literal.station, passed) and @fits_qualifiers(place, passed)
+}
+
 fn Alignment.allowed_by(self, place: QualifiedStation) -> Allowed {
+  claim if succeeds {
+    every passed in 0..=@breaks.size {
+      (result.first <= passed < result.end) == @fits_qualifiers(place, passed)
+    }
+  }
+
   Allowed {
     first: if place.after is some(name) { @break_index(name) + 1 } else { 0 },
     end: if place.before is some(name) { @break_index(name) + 1 } else { @road.stretches.size },
@@ -165,7 +200,26 @@ pub fn Alignment.extent_note(self) -> Note {
   }
 }
 
+// Whether a mistake's notes point to the lines of just the breaks that jump over a station.
+spec fn Alignment.blames(self, mistake: Mistake, station: Int) -> Bool {
+  (every jump in @breaks {
+    if jump.back.station < station < jump.ahead.station {
+      any note in mistake.notes { note.mark == jump.mark }
+    }
+  })
+    and every note in mistake.notes {
+      any jump in @breaks {
+        jump.back.station < station < jump.ahead.station and note.mark == jump.mark
+      }
+    }
+}
+
 fn Alignment.explain_missing(self, literal: StationLiteral, mark: Mark) -> Mistake {
+  claim result.mark == mark
+  claim if any jump in @breaks { jump.back.station < literal.station < jump.ahead.station } {
+    @blames(result, literal.station)
+  }
+
   skipping = @road.breaks_skipping(literal.station)
   elsewhere = @road.stretches_with(literal.station, @road.anywhere())
   if skipping.is_empty() and elsewhere.is_empty() {
@@ -206,6 +260,37 @@ fn Alignment.explain_repeated(
 
 // Returns the one place that a written station names. `mark` covers it and its qualifiers.
 pub fn Alignment.resolve(self, place: QualifiedStation, mark: Mark) -> Position {
+  spec station = place.literal.station
+
+  // A station is accepted just when it can mean one stretch and no other, and it's then put at its
+  // real distance.
+  claim succeeds
+    == (@understands(place) and any passed in 0..=@breaks.size {
+      @could_mean(place, passed)
+        and every other in 0..=@breaks.size { other == passed or not @could_mean(place, other) }
+    })
+
+  claim if succeeds {
+    every passed in 0..=@breaks.size {
+      if @could_mean(place, passed) { result == distance(@declared, @breaks[..passed], station) }
+    }
+  }
+
+  // One that's in a gap is refused where it's written, and the notes point to just the breaks that
+  // skip it. Between the road's ends, there's always such a break.
+  spec is_nowhere = every passed in 0..=@breaks.size { not @numbers(station, passed) }
+  spec is_skipped = any jump in @breaks { jump.back.station < station < jump.ahead.station }
+  spec is_between_ends = @declared.first.station <= station <= @declared.last.station
+  claim if @understands(place) and is_nowhere and (is_skipped or is_between_ends) {
+    is_skipped and fails mistake and mistake.mark == mark and @blames(mistake, station)
+  }
+
+  prove every passed in 0..=@breaks.size {
+    @road.distance_to(passed, station) == distance(@declared, @breaks[..passed], station)
+  } by {
+    distances_agree(self, passed, station)
+  }
+
   check_notation(place.literal, @declared)
   allowed = @allowed_by(place)
   match @road.locate(place.literal.station, allowed) {
@@ -213,19 +298,4 @@ pub fn Alignment.resolve(self, place: QualifiedStation, mark: Mark) -> Position 
     :missing => fail @explain_missing(place.literal, mark)
     :repeated => fail @explain_repeated(place.literal, allowed, mark)
   }
-}
-
-// If every stretch runs forward, none ends further along than the road does.
-proof fn the_end_is_furthest(declared: RoadLine, breaks: [BreakLine], passed: Int) {
-  require 0 <= passed <= breaks.size
-  require every i in 0..=breaks.size {
-    first_station(declared, breaks, i) < last_station(declared, breaks, i)
-  }
-
-  decreases breaks.size - passed
-
-  claim distance(declared, breaks[..passed], last_station(declared, breaks, passed))
-    <= distance(declared, breaks, declared.last.station)
-
-  if passed < breaks.size { the_end_is_furthest(declared, breaks, passed + 1) }
 }
