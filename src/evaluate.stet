@@ -74,7 +74,7 @@ spec fn Scope.is_nearest(self, ticks: Int, length: Quantity) -> Bool {
 }
 
 pub fn Scope.new(take alignment: Alignment) -> Scope {
-  claim identical(result.alignment, alignment)
+  claim identical(result.alignment, alignment), not result.has_faulty_name()
 
   unit = units.named(alignment.declared.system.length) else panic("a road is in ft or m")
   share = ratio.fraction(1, ticks_per_unit)
@@ -455,16 +455,37 @@ fn Scope.call(self, function: Function, arguments: [Operand]) -> Value {
   }
 }
 
+// Whether any name was defined by a line with a mistake.
+pub spec fn Scope.has_faulty_name(self) -> Bool {
+  any _, definition in @names { definition.value is none }
+}
+
+// Whether every station and name so far had a meaning, and nothing else was found to be wrong.
+pub spec fn nothing_was_wrong() -> Bool {
+  Alignment.resolve never failed and Scope.look_up never failed and Mark.mistake never called
+}
+
 fn Scope.look_up(self, name: Str, mark: Mark) -> Value {
   definition = @names.get(name) else fail mark.mistake("no `let` above this line defines {name}")
   definition.value else fail AlreadyReported {}
 }
 
 fn Scope.operand(self, expression: Expression) -> Operand {
+  claim if succeeds { nothing_was_wrong() }
+  claim if fails AlreadyReported(_) { @has_faulty_name() }
+
   Operand { value: @evaluate(expression), mark: expression.mark }
 }
 
 pub fn Scope.evaluate(self, expression: Expression) -> Value {
+  claim if succeeds { nothing_was_wrong() }
+  claim if fails AlreadyReported(_) { @has_faulty_name() }
+  claim if succeeds
+      and expression.form is :station(place)
+      and @alignment.resolve(place, expression.mark) returns position {
+    result is :place(found) and found == position
+  }
+
   match expression.form {
     :number(amount, none) => :quantity(Quantity { amount, dimension: quantity.number })
     :number(amount, some(written)) => {
@@ -487,6 +508,14 @@ pub fn Scope.evaluate(self, expression: Expression) -> Value {
 }
 
 pub fn Scope.define(edit self, name: Name, expression: Expression) {
+  claim identical(@alignment, old @alignment)
+  claim if succeeds { nothing_was_wrong() }
+
+  // A name only becomes faulty on a line that fails, and the first such line has a mistake to show.
+  claim if not (old self).has_faulty_name() {
+    if succeeds { not @has_faulty_name() } else { fails Mistake(_) }
+  }
+
   if @names.get(name.text) is some(earlier) {
     fail name.mark.mistake("line {earlier.mark.line_number()} already defines {name.text}")
   }

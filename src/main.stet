@@ -18,6 +18,14 @@ const unreadable = 2
 const output_lost = 3
 
 fn main() -> u8 {
+  // Nothing but a whole report, or the help, goes to standard output.
+  claim before io.with_stdout(_) { report.run returned _ }
+  claim never uses Stdout except [io.with_stdout, cli.read, cli.report]
+  claim if report.run failed _ { result == has_mistakes }
+  claim every report.run(_) returned output {
+    result == output_lost or (result == 0 and io.printed() == output.bytes)
+  }
+
   options = cli.read<Options>("chainage") catch e { return cli.report(e) }
   bytes = io.reader_or_stdin(options.file.path()).read_all() catch e {
     return io.report(unreadable, "chainage: {e}")

@@ -1,7 +1,7 @@
 // Runs a whole file, and lays out what it prints.
 import unicode
 import ./alignment { Alignment }
-import ./evaluate { AlreadyReported, Scope }
+import ./evaluate { AlreadyReported, Scope, nothing_was_wrong }
 import ./quantity { Quantity }
 import ./source { Mark, Mistake, Mistakes }
 import ./syntax { Name, Print, Program }
@@ -36,6 +36,8 @@ fn quantity_row(scope: Scope, print: Print, amount: Quantity) -> Row {
 }
 
 fn row(scope: Scope, print: Print) -> Row {
+  claim if succeeds { nothing_was_wrong() }
+
   match scope.evaluate(print.value) {
     :quantity(amount) => quantity_row(scope, print, amount)
     :range(part) => Row {
@@ -66,10 +68,32 @@ fn alignment_of(program: Program) -> Alignment {
 
 // Returns the whole report, or fails with the file's mistakes. There's never a part of a report.
 pub fn run(lines: [Text]) -> Text {
+  // No mistake is passed over: not in a line's syntax, in the road or in a value.
+  claim if succeeds { syntax.Program.add_line never failed }
+  claim if succeeds { Alignment.new never failed }
+  claim if succeeds { Scope.define never failed }
+  claim if succeeds { row never failed }
+  claim if succeeds { nothing_was_wrong() }
+
+  // Nor is any line.
+  claim if succeeds { syntax.Program.add_line.calls.size == lines.size }
+  claim if succeeds {
+    any syntax.parse(_) returned program {
+      Scope.define.calls.size + row.calls.size == program.statements.size
+    }
+  }
+
+  // A file is never refused without a reason.
+  claim if fails mistakes { not mistakes.found.is_empty() }
+
   program = syntax.parse(lines)
   var scope = Scope.new(alignment_of(program) catch mistake { fail Mistakes { found: [mistake] } })
   var rows = List<Row>(), found = List<Mistake>()
-  for statement in program.statements {
+  for done, statement in program.statements {
+    invariant if found.is_empty() { not scope.has_faulty_name() and nothing_was_wrong() }
+    invariant if found.is_empty() { Scope.define never failed and row never failed }
+    invariant Scope.define.calls.size + row.calls.size == done
+
     match statement {
       :define(name, expression) => scope.define(name, expression)
       :print(print) => rows.push(row(scope, print))

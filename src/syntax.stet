@@ -174,6 +174,8 @@ fn Parser.qualified_station(edit self) -> QualifiedStation {
 }
 
 fn Parser.call(edit self, name: Name) -> Form {
+  claim if succeeds { Mark.mistake never called }
+
   function = Function.from_name(name.text) else {
     known = Function.all.map(function => function.name).join(", ")
     fail name.mark.mistake("there's no function `{name.text}`. The functions are {known}")
@@ -191,6 +193,8 @@ fn Parser.call(edit self, name: Name) -> Form {
 
 fn Parser.operand(edit self) -> Expression {
   max_depth 200
+
+  claim if succeeds { Mark.mistake never called }
 
   first = @peek().mark
   form: Form = if @is_at_station() {
@@ -221,6 +225,8 @@ fn Expression.is_bare_sum(self) -> Bool {
 }
 
 fn Parser.expression(edit self, level: Int = 0) -> Expression {
+  claim if succeeds { Mark.mistake never called }
+
   if level > highest_level { return @operand() }
 
   first = @expression(level + 1)
@@ -302,6 +308,8 @@ fn Parser.break_line(edit self) -> BreakLine {
 }
 
 fn Program.add_line(edit self, text: Str, line: Size) {
+  claim if succeeds { Mark.mistake never called }
+
   var parser = Parser { text, tokens: tokens.split(text, line) }
   if parser.eat("road") {
     road_line = parser.road_line()
@@ -327,8 +335,12 @@ fn Program.add_line(edit self, text: Str, line: Size) {
 
 // Fails with the first mistake of each line that has one.
 pub fn parse(lines: [Text]) -> Program {
+  claim if succeeds { Program.add_line never failed and Mark.mistake never called }
+
   var program = Program {}, found = List<Mistake>()
   for line, text in lines {
+    invariant if found.is_empty() { Program.add_line never failed and Mark.mistake never called }
+
     program.add_line(text, line) catch e {
       found.push(match e {
         Mistake(mistake) => mistake
