@@ -78,3 +78,26 @@ test "the README's example" with scenarios {
     expect run_command("job") == CommandResult { stdout: "{expected}\n" }
   })
 }
+
+test "one mistake of any kind, anywhere in a good file, leaves nothing to order from"
+    with scenarios {
+  with_tool(() => {
+    good = source.split_lines(example.utf8_lossy())
+    for mistake in [
+      "print 1 +",
+      "let unused = 13+50",
+      "let unused = 29+00",
+      "let unused = 1 ft + 1 ton",
+      "print 0 * (13+50 - 10+00)",
+      "print 1 yd3 as ton",
+      "print unknown",
+      "break pond: 40+00 back = 40+00 ahead",
+    ] {
+      for at in [0, 8, good.size] {
+        run = run_command("-", input: (good[..at] + [copy mistake] + good[at..]).join("\n"))
+        expect run.exit_code == 1 and run.stdout == ""
+        expect run.stderr.starts_with("<stdin>:{at + 1}:")
+      }
+    }
+  })
+}
