@@ -23,3 +23,24 @@ test "rounding up gives the first multiple that's enough" (amount: i32, step: St
   expected = Int(amount).ceil_div(step) * step
   expect fraction(amount, 7).round_up(fraction(step, 7)) == fraction(expected, 7)
 }
+
+type Places = Int where 0 <= it <= 12
+
+test "a printed number reads back as the nearest one with that many decimals" (
+  top: i32,
+  bottom: Step,
+  places: Places,
+) {
+  printed = fraction(top, bottom).to_fixed(places)
+  scale = Int(10).pow(places)
+  nearest = (2 * i128(Int(top).abs()) * scale + bottom) / (2 * bottom)
+  size = parse(printed.trim_prefix("-").replace(",", "")) else panic("it prints a number")
+  expect size.times(whole(scale)) == parse("{nearest}")
+  expect printed.starts_with("-") == (top < 0 and nearest > 0)
+  expect printed.cut('.').1?.size == if places == 0 { none } else { some(places) }
+}
+
+test "a number keeps all of its digits" {
+  expect parse("1234567890123456789012.000000000000000000005")?.to_fixed(21)
+    == "1,234,567,890,123,456,789,012.000000000000000000005"
+}

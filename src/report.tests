@@ -39,6 +39,32 @@ test "quantities are exact, and print in the road's units unless asked" {
     == "100 m2 * 50 mm * 2.4 t/m3 12.00 t"
 }
 
+test "each kind of quantity has its usual unit, on either kind of road" {
+  for (expression, on_feet, on_meters) in [
+    ("3048 mm", "10.00 ft", "3.05 m"),
+    ("900 ft2", "100.00 yd2", "83.61 m2"),
+    ("2700 ft3", "100.00 yd3", "76.46 m3"),
+    ("100 uston", "100.00 ton", "90.72 t"),
+    ("145 lb/ft3", "145.00 lb/ft3", "2.32 t/m3"),
+  ] {
+    expect printed(expression) == on_feet
+    expect outcome("road 0+00 to 1+00 in m\nprint \"\" {expression}") == on_meters
+  }
+}
+
+test "a road in meters refuses `ton` wherever it stands" {
+  expression = each("1 ton", "1 t as ton", "1 m3/ton * 1 t", "1 t/m3 as ton/m3")
+  expect outcome("road 0+00 to 1+00 in m\nprint {expression}")
+    == "2: on a metric road, write `t` for 1,000 kg or `uston` for 2,000 lb"
+}
+
+test "nothing is rounded on the way to a printed number" {
+  expect outcome("{route}\nlet third = 1 ft / 3\nprint \"\" third * 3000000000000000 places 12")
+    == "1,000,000,000,000,000.000000000000 ft"
+  expect printed("(10+00 to 10+00.000001 width 1 mm / 7) * 7000000000 as m2 places 12")
+    == "0.304800000000 m2"
+}
+
 test "arithmetic on stations follows real distance" {
   expect_all([
     ("20+00 - 10+00", "700.00 ft"),
@@ -149,6 +175,15 @@ test "values of the wrong kind are refused" {
     ("10+00 as m", "4: a station is printed exactly, with no `as` or `places`"),
     ("round_up(1 ton, 1)", "4: expected a weight, but this is a plain number"),
     ("round_up(1 ton, 0 ton)", "4: a step has to be more than zero"),
+    ("round_up(1 ton, -1 ton)", "4: a step has to be more than zero"),
+    ("10+00 places 0", "4: a station is printed exactly, with no `as` or `places`"),
+    ("area(10+00 to 11+00)", "4: expected a strip, but this is a range"),
+    ("length(10+00 to 11+00 width 1 ft)", "4: expected a range, but this is a strip"),
+    ("2 * (0 ft to 1 ft)", "4: expected a quantity, but this is a pair of widths"),
+    ("5 yd2 within 10+00 to 11+00", "4: expected a range or a strip, but this is an area"),
+    ("5 yd2 except 10+00 to 11+00", "4: expected a range or a strip, but this is an area"),
+    ("1 lb/yd2 + 1 lb/ft3", "4: a weight per area and a density can't be added or subtracted"),
+    ("1 ft - 1", "4: a length and a plain number can't be added or subtracted"),
   ])
   expect outcome("road 0+000 to 1+000 in m\nprint 2.4 ton/m3")
     == "2: on a metric road, write `t` for 1,000 kg or `uston` for 2,000 lb"

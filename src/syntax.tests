@@ -66,6 +66,8 @@ test "each mistake in a line is explained" {
     ),
     ("print 12+50 ft", "this is a station, so it takes no unit. To add, put spaces around the +"),
     ("print 12+50 after", "expected a break's name, but the line ends here"),
+    ("print 1+50.1234567", "a station has at most 6 decimals"),
+    ("road 0 to 9+00 in ft", "expected a station such as 12+50, but found `0`"),
     ("road 0+00 to 9+00", "expected `in ft` or `in m`, but the line ends here"),
     ("road 0+00 to 9+00 in yd", "expected `ft` or `m`, but found `yd`"),
     ("break b: 15+00 ahead = 12+00 back", "expected `back`, but found `ahead`"),
@@ -75,6 +77,16 @@ test "each mistake in a line is explained" {
   }
 
   expect reading("print {each("(", "-").repeat(300)}") == "this nests too deeply"
+}
+
+test "no reserved word can be a name" {
+  word = each("after", "as", "before", "except", "places", "to", "within")
+  expect reading("let {word} = 1") == "expected a name for the value, but found `{word}`"
+}
+
+test "an expression nests 200 deep, and no deeper" {
+  expect reading("print {"(".repeat(199)}1{")".repeat(199)}") == "print"
+  expect reading("print {"(".repeat(200)}1{")".repeat(200)}") == "this nests too deeply"
 }
 
 test "every faulty line is reported, and comments and blank lines are skipped" {
