@@ -31,6 +31,16 @@ test "a station in a gap is refused with its break, whatever its qualifier" {
     == "4: station 13+50 doesn't exist: it falls in the gap of break creek [2]"
 }
 
+test "a gap is blamed on each break that skips it, and on no other" {
+  twice = "{route}\nbreak pond: 31+00 back = 35+00 ahead"
+  expect outcome(twice, "33+00")
+    == "5: station 33+00 doesn't exist: it falls in the gap of break pond [4]"
+  expect outcome(
+    "{twice}\nbreak loop: 36+00 back = 30+50 ahead\nbreak dam: 32+00 back = 34+00 ahead",
+    "33+00",
+  ) == "7: station 33+00 doesn't exist: it falls in the gap of break pond and of break dam [4, 6]"
+}
+
 test "a repeated station is refused until its qualifiers leave one stretch" {
   expect outcome(route, each("29+00", "29+00 after creek"))
     == "4: station 29+00 occurs twice: write `29+00 before mill` or `29+00 after mill` [3]"

@@ -49,6 +49,16 @@ test "a repeated station is shown with the ways to write it" with scenarios {
   })
 }
 
+test "every mistake is shown, in order" with scenarios {
+  with_tool(() => {
+    shown = run_command("-", input: "{route}\nprint a\nprint 1\nprint b").stderr.lines()
+    expect shown.filter(line => line.contains("error")) == [
+      "<stdin>:4:7: error: no `let` above this line defines a",
+      "<stdin>:6:7: error: no `let` above this line defines b",
+    ]
+  })
+}
+
 test "a file that can't be read, or a wrong command line, exits with 2" with scenarios {
   with_tool(() => {
     write_file("binary", [0xff, 0xfe])

@@ -125,6 +125,10 @@ test "ranges are joined, cut and limited" {
       "(10+00 to 20+00) - (19+00 to 25+00)",
       "4: a range can only be added to a range. Use `except`, length() or parentheses",
     ),
+    (
+      "(10+00 to 20+00 except 11+00 to 16+00) + 5 ft",
+      "4: a range can only be added to a range. Use `except`, length() or parentheses",
+    ),
     ("10+00 to 20+00 except 5 ft", "4: expected a range, but this is a length"),
   ])
 }
@@ -172,6 +176,10 @@ test "values of the wrong kind are refused" {
       "1 yd2 * 145 lb/ft3",
       "4: this is a weight per length. If that's intended, give its unit with `as`",
     ),
+    (
+      "1 / (2 kg)",
+      "4: this is a quantity of weight^-1. If that's intended, give its unit with `as`",
+    ),
     ("10+00 as m", "4: a station is printed exactly, with no `as` or `places`"),
     ("round_up(1 ton, 1)", "4: expected a weight, but this is a plain number"),
     ("round_up(1 ton, 0 ton)", "4: a step has to be more than zero"),
@@ -191,6 +199,7 @@ test "values of the wrong kind are refused" {
 
 test "a name is defined once, before it's used" {
   expect outcome("{route}\nlet lane = 12 ft\nprint lane * 2") == "lane * 2 24.00 ft"
+  expect outcome("{route}\nlet a = 1\nlet A = 2\nprint a\nprint A") == "a 1.00 A 2.00"
   expect outcome("{route}\nprint a\nlet a = 1\nlet a = 2")
     == "4: no `let` above this line defines a\n6: line 5 already defines a"
 }

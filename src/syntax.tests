@@ -71,12 +71,30 @@ test "each mistake in a line is explained" {
     ("road 0+00 to 9+00", "expected `in ft` or `in m`, but the line ends here"),
     ("road 0+00 to 9+00 in yd", "expected `ft` or `m`, but found `yd`"),
     ("break b: 15+00 ahead = 12+00 back", "expected `back`, but found `ahead`"),
+    ("break b: 12+00 back = 15+00", "expected `ahead`, but the line ends here"),
     ("print 1 places 13", "expected a number of decimal places from 0 to 12, but found `13`"),
   ] {
     expect reading(line) == message
   }
 
   expect reading("print {each("(", "-").repeat(300)}") == "this nests too deeply"
+}
+
+test "nothing on a line is ignored" {
+  line = each(
+    "road 0+00 to 9+00 in ft",
+    "break b: 1+00 back = 2+00 ahead",
+    "let x = 1 ft",
+    "print 1 ft places 0",
+  )
+  extra = each("6", "in", "1+00", ")", "\"label\"")
+  expect reading("{line} {extra}") == "expected the end of the line, but found `{extra}`"
+}
+
+test "a second qualifier of one kind doesn't replace the first" {
+  word = each("after", "before")
+  expect reading("let x = 1+00 {word} a {word} b")
+    == "expected the end of the line, but found `{word}`"
 }
 
 test "no reserved word can be a name" {

@@ -20,6 +20,7 @@ test "units agree with their published definitions" {
     ("t", "1000", "kg"),
     ("tonne", "1000", "kg"),
     ("lb/ft3", "0.75", "lb/yd2/in"),
+    ("lb/ft/ft/in", "12", "lb/ft3"),
   ] {
     expect ratio.parse(count) == count_of(small, large)
   }
