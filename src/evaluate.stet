@@ -122,8 +122,21 @@ pub fn Scope.area(self, surface: Strip) -> Quantity {
   Quantity { amount: surface.area().times(@tick.amount), dimension: quantity.area }
 }
 
+// Whether a quantity is the value itself, a range's length or a strip's area.
+pub spec fn Scope.measures(self, amount: Quantity, value: Value) -> Bool {
+  match value {
+    :quantity(same) => identical(amount, same)
+    :range(part) => @is_length(amount, part.tick_count())
+    :strip(surface) => amount.dimension == quantity.area
+      and if surface.area() returns in_ticks { amount.amount.is_product_of(in_ticks, @tick.amount) }
+    :place(_) | :widths(_, _) => false
+  }
+}
+
 // Returns the quantity that a value stands for in arithmetic.
 fn Scope.quantity_of(self, operand: Operand) -> Quantity {
+  claim if succeeds { @measures(result, operand.value) }
+
   match operand.value {
     :quantity(amount) => amount
     :range(part) => @distance(part.length())

@@ -3,14 +3,33 @@ import unicode
 import ./alignment { Alignment }
 import ./evaluate { AlreadyReported, Scope, nothing_was_wrong }
 import ./quantity { Quantity }
+import ./ratio { Ratio }
 import ./source { Mark, Mistake, Mistakes }
 import ./syntax { Name, Print, Program }
+import ./units
 
 const usual_places = 2
 
 data Row { label: Text, amount: Text, unit: Text = "", stations: Text = "" }
 
 fn quantity_row(scope: Scope, print: Print, amount: Quantity) -> Row {
+  // The number that's printed, times the unit that's printed beside it, is exactly the quantity.
+  claim if succeeds and print.unit is some(asked) { result.unit == asked.text }
+  claim if succeeds {
+    any Ratio.to_fixed(count, _) returned digits {
+      is_plain = result.unit == ""
+        and amount.dimension == quantity.number
+        and identical(count, amount.amount)
+      is_converted = any units.compound(name) returned unit {
+        result.unit == name
+          and amount.dimension == unit.dimension
+          and amount.amount.is_product_of(count, unit.amount)
+      }
+
+      result.amount == digits and (is_plain or is_converted)
+    }
+  }
+
   places = print.places else usual_places
   if print.unit is none and amount.dimension == quantity.number {
     return Row { label: print.label, amount: amount.amount.to_fixed(places) }
@@ -37,6 +56,9 @@ fn quantity_row(scope: Scope, print: Print, amount: Quantity) -> Row {
 
 fn row(scope: Scope, print: Print) -> Row {
   claim if succeeds { nothing_was_wrong() }
+  claim before quantity_row(_, _, amount) {
+    if scope.evaluate(print.value) returns value { scope.measures(amount, value) }
+  }
 
   match scope.evaluate(print.value) {
     :quantity(amount) => quantity_row(scope, print, amount)
