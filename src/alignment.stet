@@ -285,6 +285,7 @@ pub fn Alignment.resolve(self, place: QualifiedStation, mark: Mark) -> Position 
     is_skipped and fails mistake and mistake.mark == mark and @blames(mistake, station)
   }
 
+  // `locate` adds up stretches, and the claim above subtracts jumps.
   prove every passed in 0..=@breaks.size {
     @road.distance_to(passed, station) == distance(@declared, @breaks[..passed], station)
   } by {

@@ -46,7 +46,6 @@ proof fn ceiling_is_enough(
     count * step.top(),
     step.bottom(),
   )
-  is_multiple(total, step, Steps { count })
 
   // What's spare is the same share of a step, whether it's counted in steps or as an amount.
   spec spare = total.top() * amount.bottom() - amount.top() * total.bottom()
@@ -56,12 +55,6 @@ proof fn ceiling_is_enough(
     spare * step.bottom(),
     step.top() * total.bottom() * amount.bottom(),
   )
-}
-
-proof fn is_multiple(total: Ratio, step: Ratio, witness: Steps) {
-  require total.equals(witness.count * step.top(), step.bottom())
-
-  claim any steps: Steps { total.equals(steps.count * step.top(), step.bottom()) }
 }
 
 // A fraction that's from 0 to just under 1 stays so, however it's written.
@@ -113,14 +106,6 @@ pub proof fn sum_by_tops(a: Ratio, b: Ratio, sum: Ratio, a_top: Int, b_top: Int,
     sum.equals(a_top + b_top, bottom)
 
   claim sum.is_sum_of(a, b)
-
-  equal_through(
-    sum,
-    a_top + b_top,
-    bottom,
-    a.top() * b.bottom() + b.top() * a.bottom(),
-    a.bottom() * b.bottom(),
-  )
 }
 
 // A sum is still a sum when all three of its numbers are multiplied by a fourth.

@@ -31,13 +31,6 @@ proof fn one_more_span(
 
   claim next.equals(earlier + taper.paved_along(spans[..at + 1], scale), scale.bottom)
 
-  ratio.equal_through(
-    area,
-    taper.area_top(spans[at]),
-    2 * taper.width_bottom(),
-    taper.paved_in(spans[at], scale),
-    scale.bottom,
-  )
   ratio.tops_add(
     total,
     area,
@@ -46,8 +39,6 @@ proof fn one_more_span(
     taper.paved_in(spans[at], scale),
     scale.bottom,
   )
-  prove taper.paved_along(spans[..at + 1], scale)
-    == taper.paved_along(spans[..at], scale) + taper.paved_in(spans[at], scale)
 }
 
 // A trapezoid is the sum of its ticks.
@@ -148,15 +139,6 @@ proof fn areas_add(
   claim total.is_sum_of(first, second)
 
   prove whole.all_paved(scale) == one.all_paved(scale) + other.all_paved(scale)
-
-  ratio.sum_by_tops(
-    first,
-    second,
-    total,
-    one.all_paved(scale),
-    other.all_paved(scale),
-    scale.bottom,
-  )
 }
 
 // The area of pieces that haven't been cut, in terms of their lengths.
