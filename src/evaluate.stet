@@ -524,6 +524,13 @@ pub fn Scope.define(edit self, name: Name, expression: Expression) {
   claim identical(@alignment, old @alignment)
   claim if succeeds { nothing_was_wrong() }
 
+  // A name gets its expression's value, and no later line changes it.
+  claim if succeeds and (old self).evaluate(expression) returns value {
+    @names.get(name.text) is some(definition) and identical(definition.value, some(value))
+  }
+
+  claim every defined, definition in old @names { identical(@names.get(defined), some(definition)) }
+
   // A name only becomes faulty on a line that fails, and the first such line has a mistake to show.
   claim if not (old self).has_faulty_name() {
     if succeeds { not @has_faulty_name() } else { fails Mistake(_) }

@@ -13,7 +13,8 @@ const usual_places = 2
 data Row { label: Text, amount: Text, unit: Text = "", stations: Text = "" }
 
 fn quantity_row(scope: Scope, print: Print, amount: Quantity) -> Row {
-  // The number that's printed, times the unit that's printed beside it, is exactly the quantity.
+  // Before it's rounded, the number times the unit that's printed beside it is exactly the
+  // quantity.
   claim if succeeds and print.unit is some(asked) { result.unit == asked.text }
   claim if succeeds {
     any Ratio.to_fixed(count, _) returned digits {
