@@ -23,8 +23,11 @@
 - All of a file's stations have as many digits after the plus as the road's first.
 - A station may be negative, as in `-0+50`. It has at most 6 decimals, and stations and the road's
   length are at most a billion feet or meters.
+- A station takes at most one `after` and one `before`.
+- A move that ends halfway between two millionths goes the longer way.
 - A range can't run backward. It may be empty, and then has no `start` or `end`.
 - A width can't be negative. Other quantities can, so that they can be deducted.
+- The step of `round_up` has to be more than zero. A negative quantity is rounded up toward zero.
 - What could be read two ways is refused: `1/2 in`, `a except b + c`, `RANGE - RANGE`, and `ton` on
   a road in meters.
 - A value with no usual unit, such as an area times a density, is printed only with `as`.
@@ -33,6 +36,7 @@
 - Mistakes are reported in three rounds, and a round runs only if those before it found none: each
   line's syntax, then the first mistake in the road and its breaks, then each line's value.
 - A line that only uses a faulty name isn't reported as well.
-- `after`, `as`, `before`, `except`, `places`, `to` and `within` can't be names.
+- `after`, `as`, `before`, `except`, `places`, `to` and `within` can't be names. Case matters in a
+  name.
 - An expression nests at most 200 deep, and `places` is from 0 to 12.
 - The file has to be UTF-8.

@@ -88,20 +88,57 @@ to 2 places unless you say otherwise, with ties away from zero. Stations are kep
 a foot or meter, so one that's moved by a length lands on the nearest millionth.
 
 ## What's proved, and what's tested
-Proved for every input, of the functions that do each job:
-- A station is found only if exactly one of the stretches that its qualifiers allow has it, and is
-  then put at its real distance from the start. Otherwise it's reported as missing or repeated.
-- The breaks that are blamed for a gap are just those that skip the station, and there's always one
-  if the station is between the road's ends and occurs nowhere.
-- A range between two places is as long as the distance between them. `within`, `except` and `+`
-  keep just the road that they should, with no part listed twice, and `+` refuses just the ranges
-  that overlap.
-- Any part of a taper has its exact trapezoid's area, and the areas on the two sides of any cut add
-  up to the whole.
-- Sums, products and quotients of fractions are exact. That reducing a fraction leaves no remainder
-  is checked on every call. Quantities of different dimensions can't be added or converted.
+The proofs hold for every input, of the functions that do each job. They start from lines that have
+been parsed, and end at the exact number that's handed over to be rounded for printing. They don't
+say that a run ends, or that it can't crash or run out of memory.
 
-Only tested: reading the file, turning break lines and qualifiers into stretches, the sizes of the
-units, the dimensions of products, cutting and totaling a strip of several parts, the messages and
-the printed digits. Whole runs are also compared with a model that walks generated roads a foot at
-a time.
+**Stations** (src/alignment.stet, src/road.stet)
+- A road and its breaks are accepted just if they keep the rules, and the road's stretches are then
+  the ones that those lines declare.
+- A station in the road's notation is accepted just if exactly one stretch has it, among those on
+  the side of each break that its `before` and `after` name. Its distance from the start is then the
+  difference in the numbering, less the jumps on the way.
+- One that's in a gap and occurs nowhere is refused where it's written, and its notes point to just
+  the breaks that skip it. Between the road's ends there's always such a break. A wrong notation or
+  an unknown break's name is reported in place of that.
+- `A - B` is the real distance between two stations. A moved station lands on the nearest millionth
+  of a foot or meter, and is refused only if that's off the road.
+
+**Ranges and strips** (src/range.stet, src/strip.stet, src/evaluate.stet)
+- `A to B` is as long as the distance from A to B. `within`, `except` and `+` keep just the road
+  that they should, a length counts each part of it once, and `+` refuses just the ranges that
+  overlap.
+- An uncut strip's area is its length times its mean width. A cut keeps just the part that it
+  should, in the taper's own shape, and the area is exactly that of what's kept.
+- `X within R` and `X except R` add up to exactly X, and `A + B` is exactly A plus B. That holds for
+  the lengths of ranges and the areas of strips, however many parts they have.
+
+**Quantities** (src/quantity.stet, src/ratio.stet, src/evaluate.stet, src/report.stet)
+- Sums, differences, products and quotients of quantities have exactly the right amount and
+  dimension. Quantities of different dimensions can't be added, subtracted or converted.
+- `round_up` gives a whole number of steps that's enough, with less than one step to spare.
+- A road's foot is 0.3048 m. Before it's rounded, a row's number times its unit is exactly the
+  quantity, the range's length or the strip's area.
+- A name gets its expression's value, and no later line changes it.
+
+**Mistakes** (src/report.stet, src/main.stet)
+- There's no report if a mistake was found in any line's syntax, in the road or in a value, or if
+  any line used a faulty name. A file that's refused has at least one mistake to show.
+- A refused file prints nothing to standard output, and exits with 1. Any other that was read prints
+  its whole report and exits with 0, or else exits with 3.
+
+**Checked on every call:** that reducing a fraction leaves no remainder.
+
+**Only tested:**
+- Reading the file: its lines, numbers, stations and syntax, and so which lines count as mistakes.
+- Taking an expression apart: which operands go to each operator and function, looking up a name,
+  `start` and `end`, and subtracting where one side is a strip.
+- The sizes of units other than `ft` and `m`, reading one such as `lb/ft3`, and the usual units.
+- Printing: the rounded digits, the stations and their qualifiers, and the table.
+- The words of each mistake, the breaks cited for a repeated station, and showing them all.
+- That a good file is accepted as a whole.
+
+Whole runs are also compared with two models that share no code with the program. One walks
+generated roads a foot at a time. The other tallies generated estimates that join and cut ranges and
+strips, in feet and in meters. The scripts in test/ run the built program on very large files, and
+with nowhere to write its report.
