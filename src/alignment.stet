@@ -288,8 +288,6 @@ pub fn Alignment.resolve(self, place: QualifiedStation, mark: Mark) -> Position 
   // `locate` adds up stretches, and the claim above subtracts jumps.
   prove every passed in 0..=@breaks.size {
     @road.distance_to(passed, station) == distance(@declared, @breaks[..passed], station)
-  } by {
-    distances_agree(self, passed, station)
   }
 
   check_notation(place.literal, @declared)

@@ -15,17 +15,3 @@ proof fn the_end_is_furthest(declared: RoadLine, breaks: [BreakLine], passed: In
 
   if passed < breaks.size { the_end_is_furthest(declared, breaks, passed + 1) }
 }
-
-// Adding up the stretches on the way gives the surveyor's distance.
-proof fn distances_agree(alignment: Alignment, passed: Int, station: Int) {
-  require 0 <= passed <= alignment.breaks.size
-
-  decreases passed
-
-  claim alignment.road.distance_to(passed, station)
-    == distance(alignment.declared, alignment.breaks[..passed], station)
-
-  if passed > 0 {
-    distances_agree(alignment, passed - 1, alignment.breaks[passed - 1].back.station)
-  }
-}
