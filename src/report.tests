@@ -266,3 +266,9 @@ test "a file has one road, whose breaks apply to the lines above them too" {
     == "4: a file has one road, and line 1 declares it"
   expect outcome("print 20+00 - 10+00\n{route}") == "20+00 - 10+00 700.00 ft"
 }
+
+test "a break isn't lost in the comment above it" {
+  pond = "# The pond\u{2028}break pond: 40+00 back = 45+00 ahead"
+  expect outcome("{route}\n{pond}\nprint 10+00 to 50+00")
+    == "4: some programs end a line at this character, so the comment could hide a line: delete it, or start a new line"
+}
