@@ -39,4 +39,5 @@
 - `after`, `as`, `before`, `except`, `places`, `to` and `within` can't be names. Case matters in a
   name.
 - An expression nests at most 200 deep, and `places` is from 0 to 12.
-- The file has to be UTF-8.
+- The file has to be UTF-8. Its lines end with LF, CR LF or CR. A comment is refused if it holds a
+  character that only some programs end a line at: VT, FF, U+0085, U+2028 or U+2029.

@@ -19,7 +19,7 @@ pub data Mistakes { found: List<Mistake> }
 
 pub fn Mark.mistake(self, message: Str) -> Mistake { Mistake { mark: self, message } }
 
-// Accepts any system's line endings, so that a comment can't hide the line after it.
+// Accepts LF, CR LF and CR as line endings, so that a comment can't hide the line after it.
 pub fn split_lines(text: Str) -> List<Text> {
   plain = text.trim_prefix("\u{feff}").replace("\r\n", "\n").replace("\r", "\n")
   plain.split('\n').map(line => "{line}")

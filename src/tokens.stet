@@ -1,5 +1,6 @@
 // Splits a line into tokens.
 import scan
+import unicode
 import ./source { Mark }
 
 pub type Kind = word | number | station | label | symbol | end
@@ -21,6 +22,19 @@ fn eat_number_or_station(edit input: scan.Scanner) -> Kind {
   if is_station { :station } else { :number }
 }
 
+// Editors disagree on whether these characters end a line, so what follows one could be meant as a
+// statement or as more of the comment. Between tokens, they're refused like any stray character.
+fn check_comment(text: Str, line: Size, start: Size) {
+  for (offset, char) in unicode.char_indices(text[start..]) {
+    if char is '\u{b}' | '\u{c}' | '\u{85}' | '\u{2028}' | '\u{2029}' {
+      at = start + offset
+      fail Mark { line, start: at, end: at + char.utf8_size() }.mistake(
+        "some programs end a line at this character, so the comment could hide a line: delete it, or start a new line"
+      )
+    }
+  }
+}
+
 // The last token is always an `end`, which stands where the line or its comment-free part ends.
 pub fn split(text: Str, line: Size) -> List<Token> {
   var input = scan.new(text), tokens = List<Token>()
@@ -28,6 +42,7 @@ pub fn split(text: Str, line: Size) -> List<Token> {
     input.skip_while(blanks)
     start = input.offset()
     if input.is_at_end() or input.rest.starts_with("#") {
+      check_comment(text, line, start)
       tokens.push(Token { kind: :end, text: "", mark: Mark { line, start, end: start } })
       return tokens
     }

@@ -7,6 +7,7 @@ expect kinds("12+50.25") == "station end"
 expect kinds(each("12 + 50", "12+ 50", "12 +50", "1.5+20")) == "number symbol number end"
 expect kinds("12+50+10 ft") == "station symbol number word end"
 expect split("x ²", 3) fails Mistake { mark: Mark { line: 3, start: 2, end: 4 }, .. }
+expect split("1 # é\u{2028}x", 3) fails Mistake { mark: Mark { line: 3, start: 6, end: 9 }, .. }
 expect split("\"open", 0) fails Mistake { message: "this label has no closing quote", .. }
 
 test "any line is split or refused" (text: Text) {
