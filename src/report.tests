@@ -304,3 +304,10 @@ test "a comment changes nothing, and no line after it is passed over, however it
     }
   }
 }
+
+const comma_in_number = "4: a comma between digits could be read two ways: write a number as 1200 or 2.5, or put a space after the comma"
+
+test "a comma in a number doesn't give round_up its step" {
+  expect printed("round_up(10000 yd2 / 1,200 yd2)") == comma_in_number
+  expect printed("round_up(1,116.50 / 20)") == comma_in_number
+}
