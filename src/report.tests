@@ -311,3 +311,28 @@ test "a comma in a number doesn't give round_up its step" {
   expect printed("round_up(10000 yd2 / 1,200 yd2)") == comma_in_number
   expect printed("round_up(1,116.50 / 20)") == comma_in_number
 }
+
+type Digits = Int where 0 <= it <= 999_999
+
+test "a number that's written with a comma is never read as two, wherever it stands" (
+  before: Digits,
+  after: Digits,
+) {
+  for number in ["{before},{after}", (1_000 + before).with_commas(), "{before},{after}.50"] {
+    for expression in [
+      "round_up({number})",
+      "round_up({number} / 20)",
+      "round_up(7 yd2 * {number} yd2)",
+      "round_up({number} ton, 5 ton)",
+      "length(10+00 to 10+00 + {number} ft)",
+      "2 * {number}",
+    ] {
+      expect printed(expression) == comma_in_number
+    }
+  }
+
+  // A comma that can't be part of a number still comes between two.
+  for pair in ["{before}.0,1", "{before} ,1", "{before}, 1", "({before}),1", "{before},.5"] {
+    expect printed("round_up({pair}) places 0") == before.with_commas()
+  }
+}
