@@ -28,8 +28,9 @@
 - A range can't run backward. It may be empty, and then has no `start` or `end`.
 - A width can't be negative. Other quantities can, so that they can be deducted.
 - The step of `round_up` has to be more than zero. A negative quantity is rounded up toward zero.
-- What could be read two ways is refused: `1/2 in`, `a except b + c`, `RANGE - RANGE`, and `ton` on
-  a road in meters.
+- What could be read two ways is refused: `1/2 in`, `a except b + c`, `RANGE - RANGE`, `ton` on
+  a road in meters, and a comma between a whole number and a digit, as in `1,200` or
+  `round_up(7,5)`.
 - A value with no usual unit, such as an area times a density, is printed only with `as`.
 - A place at a break prints as its ahead station, unless it ends a range. A printed station has the
   qualifiers that it needs to be pasted back.

@@ -131,6 +131,17 @@ fn Parser.number(edit self) -> Form {
       .mistake("a fraction with a unit could be read two ways: write a decimal, as in 0.5 in")
   }
 
+  // `round_up(area / 1,200 yd2)` would divide by 1, and take 200 yd2 for the step.
+  rest = @text[@peek().mark.end..]
+  has_comma = rest.starts_with(",") and rest.get(1) is some(byte) and byte.is_digit()
+  if has_comma and not @peek().text.has('.') {
+    fail @peek().mark
+      .through(@peek(2).mark)
+      .mistake(
+        "a comma between digits could be read two ways: write a number as 1200 or 2.5, or put a space after the comma"
+      )
+  }
+
   token = @advance()
   amount = ratio.parse(token.text) else fail token.mark.mistake("`{token.text}` isn't a number")
   next = @peek()

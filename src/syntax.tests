@@ -54,7 +54,11 @@ test "each mistake in a line is explained" {
   for (line, message) in [
     ("let x = 2 feet", "expected a unit such as ft, in, yd2, m3, ton or lb/ft3, but found `feet`"),
     ("let x = (1", "expected `)`, but the line ends here"),
-    ("let x = 1,200 ft", "expected the end of the line, but found `,`"),
+    ("let x = 1, 200 ft", "expected the end of the line, but found `,`"),
+    (
+      "let x = 1,200 ft",
+      "a comma between digits could be read two ways: write a number as 1200 or 2.5, or put a space after the comma",
+    ),
     ("let x = 1.2.3", "`1.2.3` isn't a number"),
     ("let x = ft", "`ft` is a unit, so it needs a number before it"),
     ("let t = 2 in", "`t` is a unit, so it can't be a value's name"),
