@@ -336,3 +336,7 @@ test "a number that's written with a comma is never read as two, wherever it sta
     expect printed("round_up({pair}) places 0") == before.with_commas()
   }
 }
+
+test "a tab in a label is shown as a space" {
+  expect outcome("{route}\nprint 1\t+\t2\nprint \"Top\tcourse\" 4") == "1 + 2 3.00 Top course 4.00"
+}
