@@ -111,3 +111,22 @@ test "one mistake of any kind, anywhere in a good file, leaves nothing to order 
     }
   })
 }
+
+test "a file prints the same report, whichever of its spaces are tabs" (tabs: [Bool; 7])
+    with scenarios {
+  with_tool(() => {
+    spaced = "{example.utf8_lossy()}print paved * 2 in as m3\n"
+    var tabbed = ""
+    for at, word in spaced.split(' ').list() {
+      if at > 0 {
+        tabbed.add(if tabs[at % tabs.size] { "\t" } else { " " })
+      }
+
+      tabbed.add(word)
+    }
+
+    expected = run_command("-", input: spaced)
+    expect expected.exit_code == 0
+    expect run_command("-", input: tabbed) == expected
+  })
+}
