@@ -34,6 +34,7 @@
 - A value with no usual unit, such as an area times a density, is printed only with `as`.
 - A place at a break prints as its ahead station, unless it ends a range. A printed station has the
   qualifiers that it needs to be pasted back.
+- A row with no label is labeled by its expression. A tab in a label prints as a space.
 - Mistakes are reported in three rounds, and a round runs only if those before it found none: each
   line's syntax, then the first mistake in the road and its breaks, then each line's value.
 - A line that only uses a faulty name isn't reported as well.

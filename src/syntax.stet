@@ -292,7 +292,7 @@ fn Parser.print(edit self) -> Print {
     @text[value.mark.start..value.mark.end]
   }
 
-  Print { label, value, unit, places }
+  Print { label: label.replace("\t", " "), value, unit, places }
 }
 
 fn Parser.road_line(edit self) -> RoadLine {
