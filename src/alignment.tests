@@ -62,6 +62,13 @@ test "a station that one break skips and a later one restores names one place" {
     == "4: station 4+00 isn't where its qualifier says. It occurs only as `4+00` [2]"
 }
 
+test "a station that's driven past, and skipped later, names one place" {
+  skipped = "{route}\nbreak pond: 29+00 back = 35+00 ahead"
+  expect outcome(skipped, "29+50") == "1650"
+  expect outcome(skipped, "29+50 after mill")
+    == "5: station 29+50 isn't where its qualifier says. It occurs only as `29+50` [4]"
+}
+
 test "other stations that name no place are refused" {
   expect outcome(route, "9+99.99") == "4: station 9+99.99 is off the road [1]"
   expect outcome(route, "20+00 after mill")

@@ -103,6 +103,7 @@ test "a range is measured along the road, and shown with its stations" {
     ("(10+00 to 20+00) * 9 ft", "700.00 yd2"),
     ("length(10+00 to 20+00) - 1 ft", "699.00 ft"),
     ("end(10+00 to 20+00) - 1 ft", "19+99"),
+    ("end(10+00 to 12+00)", "15+00"),
     ("start(10+00 to 20+00 except 10+00 to 11+00)", "11+00"),
     ("start(12+00 to 15+00)", "4: this range is empty, so it has no ends"),
     (
@@ -146,6 +147,7 @@ test "a strip has an area, and a taper follows real distance" {
     ("({taper}) * 2 in * 145 lb/ft3", "43.50 ton"),
     ("10+00 to 20+00 except 11+00 to 16+00 width 9 ft", "500.00 yd2"),
     ("12+00 to 15+00 width 0 ft to 12 ft", "0.00 yd2"),
+    ("10+00 to 19+00 except 10+00 to 15+00 width 0 ft to 12 ft as ft2", "2,400.00 ft2"),
   ])
   expect outcome("{route}\nlet width = 9 ft\nprint \"\" 10+00 to 11+00 width width") == "100.00 yd2"
 }
@@ -207,6 +209,8 @@ test "a name is defined once, before it's used" {
 test "a mistake is reported once, and not again wherever its name is used" {
   expect outcome("{route}\nlet a = 9+00\nlet b = a\nprint b\nprint 1\nprint 51+00")
     == "4: station 9+00 is off the road\n8: station 51+00 is off the road"
+  expect outcome("{route}\nlet a = 9+00\nprint a to 51+00\nprint 52+00 to a")
+    == "4: station 9+00 is off the road\n6: station 52+00 is off the road"
 }
 
 type Slot = Int where 0 <= it <= 3
