@@ -35,8 +35,8 @@ file, or on `-` for standard input. This is examples/route9.road:
     Order, with 5% waste      1,175  ton
 
 If the file has mistakes, it prints those, no quantities, and exits with 1. It exits with 2 if it
-can't read the file or the command line, and with 3 if it can't write the report. Had the flare
-begun at 13+50, you'd see:
+can't read the file or the command line, and with 3 if it can't write the report. A closed pipe, as
+with `| head`, ends it quietly with 141. Had the flare begun at 13+50, you'd see:
 
     route9.road:9:16: error: station 13+50 doesn't exist: it falls in the gap of break creek
         9 | let flare    = 13+50 to 29+00 after mill width 0 ft to 12 ft
@@ -56,7 +56,8 @@ Each statement is one line, and `#` begins a comment.
 | `print "LABEL" VALUE as UNIT places N` | Prints a row. The label, the unit and the places are each optional. |
 
 **Stations** are written `12+50.25`, or `1+250.5` where the plus marks thousands, with no spaces. A
-plus with a digit on each side always makes a station, so put spaces around one that adds.
+plus between a whole number and a digit makes a station, so put spaces around one that adds. Other
+numbers are written `1200` or `2.5`, with no commas.
 
 **Qualifiers** choose among stations that occur more than once: `29+00 before mill`,
 `29+00 after mill`, or `29+00 after mill before quarry`. They have to leave exactly one stretch.
@@ -75,8 +76,9 @@ plus with a digit on each side always makes a station, so put spaces around one 
 | `round_up(X, 5 ton)` | The least multiple of 5 tons that covers X |
 
 Multiply an area by a thickness for a volume, and that by a density for a weight. Operators bind
-from tightest to loosest as `* /`, then `+ -`, then `to`, then `width within except`. So put a
-range or a strip in parentheses, or name it, before you add or multiply it.
+from tightest to loosest as `* /`, then `+ -`, then `to`, then `width within except`, and equals go
+from left to right. So put a range or a strip in parentheses, or name it, before you add or multiply
+it: `width 6 ft to 12 ft * 2` doubles only the 12 ft.
 
 **Units** are `in ft yd mi mm cm m km`, any of those with 2 or 3 (`yd2`, `m3`), `gal` (US), `L`, `lb`,
 `ton` or `uston` (2,000 lb), `kg`, `t` or `tonne`, and `%`. Divide them as in `lb/ft3` or
@@ -117,24 +119,26 @@ say that a run ends, or that it can't crash or run out of memory.
 - Sums, differences, products and quotients of quantities have exactly the right amount and
   dimension. Quantities of different dimensions can't be added, subtracted or converted.
 - `round_up` gives a whole number of steps that's enough, with less than one step to spare.
-- A road's foot is 0.3048 m. Before it's rounded, a row's number times its unit is exactly the
-  quantity, the range's length or the strip's area.
+- A foot of stationing is 0.3048 m. Before it's rounded, a row's number times its unit is exactly
+  the quantity, the range's length or the strip's area. The size of that unit is only tested.
 - A name gets its expression's value, and no later line changes it.
 
 **Mistakes** (src/report.stet, src/main.stet)
 - There's no report if a mistake was found in any line's syntax, in the road or in a value, or if
   any line used a faulty name. A file that's refused has at least one mistake to show.
-- A refused file prints nothing to standard output, and exits with 1. Any other that was read prints
-  its whole report and exits with 0, or else exits with 3.
+- A file that's refused for its mistakes prints nothing to standard output, and exits with 1. Once a
+  report is worked out, the exit code is 0 only if all of it was written.
 
 **Checked on every call:** that reducing a fraction leaves no remainder.
 
 **Only tested:**
 - Reading the file: its lines, numbers, stations and syntax, and so which lines count as mistakes.
 - Taking an expression apart: which operands go to each operator and function, looking up a name,
-  `start` and `end`, and subtracting where one side is a strip.
-- The sizes of units other than `ft` and `m`, reading one such as `lb/ft3`, and the usual units.
-- Printing: the rounded digits, the stations and their qualifiers, and the table.
+  a leading minus, and subtracting where one side is a strip.
+- That `length`, `area`, `start` and `end` return what their names say.
+- The size of every unit that's written in a value or printed in a row, even `ft` and `m`. So too
+  the amount of a quantity such as `12 ft`, and the choice of the usual unit.
+- Printing: the rounded digits, the stations and their qualifiers, and that the table has every row.
 - The words of each mistake, the breaks cited for a repeated station, and showing them all.
 - That a good file is accepted as a whole.
 
