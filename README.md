@@ -80,10 +80,10 @@ from tightest to loosest as `* /`, then `+ -`, then `to`, then `width within exc
 from left to right. So put a range or a strip in parentheses, or name it, before you add or multiply
 it: `width 6 ft to 12 ft * 2` doubles only the 12 ft.
 
-**Units** are `in ft yd mi mm cm m km`, any of those with 2 or 3 (`yd2`, `m3`), `gal` (US), `L`, `lb`,
-`ton` or `uston` (2,000 lb), `kg`, `t` or `tonne`, and `%`. Divide them as in `lb/ft3` or
-`lb/yd2/in`, and mix them freely. The foot is 0.3048 m. Without `as`, a road in feet prints ft, yd2,
-yd3, ton and lb/ft3, and one in meters prints m, m2, m3, t and t/m3.
+**Units** are `in ft yd mi mm cm m km`, any of those with 2 or 3 (`yd2`, `m3`), `gal` or `usgal`
+(231 in3), `L`, `lb`, `ton` or `uston` (2,000 lb), `kg`, `t` or `tonne`, and `%`. Divide them as in
+`lb/ft3` or `lb/yd2/in`, and mix them freely. The foot is 0.3048 m. Without `as`, a road in feet
+prints ft, yd2, yd3, ton and lb/ft3, and one in meters prints m, m2, m3, t and t/m3.
 
 **Rounding.** Quantities are exact fractions. They're rounded only by `round_up` and for printing,
 to 2 places unless you say otherwise, with ties away from zero. Stations are kept to a millionth of

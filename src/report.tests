@@ -52,6 +52,34 @@ test "each kind of quantity has its usual unit, on either kind of road" {
   }
 }
 
+const lane_in_feet = "road 0+00 to 50+00 in ft\nlet lane = 10+00 to 20+00 width 12 ft"
+const lane_in_meters = "road 0+000 to 5+000 in m\nlet lane = 1+000 to 2+000 width 3.5 m"
+
+test "either kind of road takes the units that have one size there" {
+  in_feet = """
+    {lane_in_feet}
+    print "Short tons" lane * 2 in * 2 ton/yd3
+    print "Tonnes" lane * 2 in * 2 tonne/yd3 as tonne
+    print "Tack" lane * 0.06 gal/yd2 as usgal
+    print "Tack again" lane * 0.06 usgal/yd2 as gal
+    """
+  expect run(source.split_lines(in_feet)).lines() == [
+    "Short tons  148.15  ton",
+    "Tonnes      148.15  tonne",
+    "Tack         80.00  usgal",
+    "Tack again   80.00  gal",
+  ]
+
+  in_meters = """
+    {lane_in_meters}
+    print "Asphalt" lane * 50 mm * 2.4 t/m3
+    print "Tack" lane * 0.3 L/m2 as usgal
+    print "Drum" 55 usgal as L places 6
+    """
+  expect run(source.split_lines(in_meters)).lines()
+    == ["Asphalt      420.00  t", "Tack         277.38  usgal", "Drum     208.197648  L"]
+}
+
 test "a road in meters refuses `ton` wherever it stands" {
   expression = each("1 ton", "1 t as ton", "1 m3/ton * 1 t", "1 t/m3 as ton/m3")
   expect outcome("road 0+00 to 1+00 in m\nprint {expression}")

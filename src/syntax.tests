@@ -62,6 +62,7 @@ test "each mistake in a line is explained" {
     ("let x = 1.2.3", "`1.2.3` isn't a number"),
     ("let x = ft", "`ft` is a unit, so it needs a number before it"),
     ("let t = 2 in", "`t` is a unit, so it can't be a value's name"),
+    ("let usgal = 1", "`usgal` is a unit, so it can't be a value's name"),
     ("let as = 1", "expected a name for the value, but found `as`"),
     ("let x = round_up(1)", "this is written round_up(QUANTITY, STEP)"),
     (

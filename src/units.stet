@@ -61,7 +61,7 @@ pub fn named(word: Str) -> Quantity? {
 
   match word {
     "L" => Quantity { amount: fraction(1, 1_000), dimension: quantity.volume }
-    "gal" => Quantity {
+    "gal" | "usgal" => Quantity {
       amount: fraction(3_785_411_784, 1_000_000_000_000),
       dimension: quantity.volume,
     }

@@ -14,6 +14,7 @@ test "units agree with their published definitions" {
     ("yd3", "27", "ft3"),
     ("m3", "1000", "L"),
     ("gal", "231", "in3"),
+    ("usgal", "231", "in3"),
     ("lb", "0.45359237", "kg"),
     ("ton", "2000", "lb"),
     ("uston", "2000", "lb"),
