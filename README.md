@@ -85,6 +85,14 @@ it: `width 6 ft to 12 ft * 2` doubles only the 12 ft.
 `lb/ft3` or `lb/yd2/in`, and mix them freely. The foot is 0.3048 m. Without `as`, a road in feet
 prints ft, yd2, yd3, ton and lb/ft3, and one in meters prints m, m2, m3, t and t/m3.
 
+A unit that could mean two sizes on your kind of road is refused, wherever it's written:
+
+| Road | Refused | Write |
+|-|-|-|
+| in feet | `t` | `ton` for 2,000 lb, or `tonne` for 1,000 kg |
+| in meters | `ton` | `t` for 1,000 kg, or `uston` for 2,000 lb |
+| in meters | `gal` | `L`, or `usgal` for the US gallon |
+
 **Rounding.** Quantities are exact fractions. They're rounded only by `round_up` and for printing,
 to 2 places unless you say otherwise, with ties away from zero. Stations are kept to a millionth of
 a foot or meter, so one that's moved by a length lands on the nearest millionth.

@@ -101,9 +101,10 @@ fn explain(error: QuantityError, mark: Mark) -> Mistake {
 }
 
 pub fn Scope.unit(self, written: Name) -> Quantity {
-  // On a metric job, many people would mean a tonne, which is a tenth more.
-  if @alignment.declared.system is :metric and written.text.split('/').has("ton") {
-    fail written.mark.mistake("on a metric road, write `t` for 1,000 kg or `uston` for 2,000 lb")
+  for word in written.text.split('/') {
+    if units.advice_against(@alignment.declared.system, word) is some(advice) {
+      fail written.mark.mistake(advice)
+    }
   }
 
   units.compound(written.text) catch e { fail explain(e, written.mark) }

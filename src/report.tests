@@ -33,7 +33,7 @@ test "quantities are exact, and print in the road's units unless asked" {
     ("round_up(1 ton / 3 * 3, 1 ton)", "1.00 ton"),
     ("round_up(20.001 ton, 5 ton)", "25.00 ton"),
     ("round_up(-7 ton, 5 ton)", "-5.00 ton"),
-    ("round_up(1 t, 1 ton)", "2.00 ton"),
+    ("round_up(1 tonne, 1 ton)", "2.00 ton"),
   ])
   expect outcome("road 0+000 to 1+000 in m\nprint 100 m2 * 50 mm * 2.4 t/m3")
     == "100 m2 * 50 mm * 2.4 t/m3 12.00 t"
@@ -84,6 +84,56 @@ test "a road in meters refuses `ton` wherever it stands" {
   expression = each("1 ton", "1 t as ton", "1 m3/ton * 1 t", "1 t/m3 as ton/m3")
   expect outcome("road 0+00 to 1+00 in m\nprint {expression}")
     == "2: on a metric road, write `t` for 1,000 kg or `uston` for 2,000 lb"
+}
+
+test "a road in feet refuses `t` wherever it stands" {
+  line = each(
+    "print \"Asphalt\" lane * 2 in * 2 t/yd3",
+    "print \"Asphalt\" lane * 2 in * 145 lb/ft3 as t",
+    "let unused = 1 t",
+    "print round_up(1 ton, 5 t)",
+    "print 1 yd3 / t * 1 ton",
+    "print 1 lb/t/ft * 1 ft",
+    "print 145 lb/ft3 as t/yd3",
+  )
+  expect outcome("{lane_in_feet}\nprint \"Area\" lane\n{line}")
+    == "4: on a road in feet, write `ton` for 2,000 lb or `tonne` for 1,000 kg"
+}
+
+test "a road in meters refuses `gal` wherever it stands" {
+  line = each(
+    "print \"Tack\" lane * 0.05 gal/yd2 as L",
+    "print lane * 0.3 L/m2 as gal",
+    "let unused = 1 gal",
+    "print round_up(1 L, 55 gal)",
+    "print 4 kg / gal",
+    "print 1 L/gal/m * 1 m",
+    "print 1 t/m3 as kg/gal",
+  )
+  expect outcome("{lane_in_meters}\n{line}")
+    == "3: on a metric road, write `L`, or `usgal` for the US gallon"
+}
+
+test "of two refused words in a unit, the first is reported" {
+  expect outcome("{lane_in_meters}\nprint 1 gal/ton\nprint 1 ton/gal").lines() == [
+    "3: on a metric road, write `L`, or `usgal` for the US gallon",
+    "4: on a metric road, write `t` for 1,000 kg or `uston` for 2,000 lb",
+  ]
+}
+
+test "no other unit is refused, alone or divided" {
+  (road_unit, refused) = each(("ft", "t"), ("m", "ton gal"))
+  words = "in ft yd mi mm cm m km ft2 m3 gal usgal L lb ton uston kg t tonne %".words().list()
+  for top in words {
+    for unit in ["{top}", "{top}/ft", "kg/{top}", "L/{top}/m"] {
+      shown = outcome("road 0+00 to 1+00 in {road_unit}\nprint \"\" 7 {unit} as {unit}")
+      if refused.words().has(top) {
+        expect shown.starts_with("2: on a ")
+      } else {
+        expect shown == "7.00 {unit}"
+      }
+    }
+  }
 }
 
 test "nothing is rounded on the way to a printed number" {

@@ -17,6 +17,14 @@ pub fn System.usual_unit(self, dimension: Dimension) -> Str? {
   none
 }
 
+// Says what to write in place of a word that could mean two sizes on this kind of road.
+pub table advice_against(system: System, word: Str) -> Str? {
+  :us     | "t"   => "on a road in feet, write `ton` for 2,000 lb or `tonne` for 1,000 kg"
+  :metric | "ton" => "on a metric road, write `t` for 1,000 kg or `uston` for 2,000 lb"
+  :metric | "gal" => "on a metric road, write `L`, or `usgal` for the US gallon"
+  _       | _     => none
+}
+
 fn meters_in(word: Str) -> Ratio? {
   match word {
     "mm" => fraction(1, 1_000)
