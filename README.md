@@ -80,6 +80,18 @@ from tightest to loosest as `* /`, then `+ -`, then `to`, then `width within exc
 from left to right. So put a range or a strip in parentheses, or name it, before you add or multiply
 it: `width 6 ft to 12 ft * 2` doubles only the 12 ft.
 
+**Tapers and cuts.** A taper that's written straight after a `within` or `except` could be read two
+ways, so it's refused, even if the cut removes nothing or the two widths are equal. Taper first and
+cut afterward, or put the cut range in parentheses, or name it. On a range that's in parentheses or
+named, a taper runs from that range's start to its end, and is refused if the range is broken. A
+constant width may follow any cut. With no break on the way:
+
+| Value | Area |
+|-|-|
+| `10+00 to 20+00 width 0 ft to 12 ft except 18+00 to 22+00` | 3,840 ft2: the 1,000 ft taper, less its end |
+| `(10+00 to 20+00 except 18+00 to 22+00) width 0 ft to 12 ft` | 4,800 ft2: the whole taper, in the 800 ft that's left |
+| `10+00 to 20+00 except 18+00 to 22+00 width 0 ft to 12 ft` | Refused |
+
 **Units** are `in ft yd mi mm cm m km`, any of those with 2 or 3 (`yd2`, `m3`), `gal` or `usgal`
 (231 in3), `L`, `lb`, `ton` or `uston` (2,000 lb), `kg`, `t` or `tonne`, and `%`. Divide them as in
 `lb/ft3` or `lb/yd2/in`, and mix them freely. The foot is 0.3048 m. Without `as`, a road in feet

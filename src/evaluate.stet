@@ -30,7 +30,11 @@ pub fn Value.describe(self) -> Text {
 }
 
 // A value, and the part of the line that it came from.
-data Operand { value: Value, mark: Mark }
+data Operand {
+  value: Value,
+  mark: Mark,
+  is_bare_cut: Bool = false,  // It comes straight from a cut, with no parentheses or name.
+}
 
 fn Operand.is_not(self, wanted: Str) -> Mistake {
   @mark.mistake("expected {wanted}, but this is {@value.describe()}")
@@ -253,6 +257,13 @@ fn strip_along(left: Operand, right: Operand) -> Strip {
     )
   }
 
+  // The taper could be meant for the whole range, or for what the cut leaves of it.
+  if left.is_bare_cut {
+    fail left.mark.mistake(
+      "a taper after a cut could be read two ways: taper first and cut afterward, or put the cut range in parentheses to taper what's left"
+    )
+  }
+
   Strip.new(along, first, last)
 }
 
@@ -393,7 +404,7 @@ fn Scope.apply(self, operator: Operator, left: Operand, right: Operand) -> Opera
     fail explain(e, mark)
   }
 
-  Operand { value, mark }
+  Operand { value, mark, is_bare_cut: operator is :within | :except }
 }
 
 // `X within R` and `X except R` add up to X, whether that's a range or a strip.

@@ -59,6 +59,30 @@ test "every mistake is shown, in order" with scenarios {
   })
 }
 
+test "what could be read two ways is shown with its line, among the other mistakes" with scenarios {
+  with_tool(() => {
+    job = """
+      {route}
+      print 1 ft
+      print 2 t/yd3
+      print a
+      print 16+00 to 20+00 except 19+00 to 22+00 width 0 ft to 12 ft
+      """
+    expected = """
+      <stdin>:5:9: error: on a road in feet, write `ton` for 2,000 lb or `tonne` for 1,000 kg
+          5 | print 2 t/yd3
+            |         ^^^^^
+      <stdin>:6:7: error: no `let` above this line defines a
+          6 | print a
+            |       ^
+      <stdin>:7:7: error: a taper after a cut could be read two ways: taper first and cut afterward, or put the cut range in parentheses to taper what's left
+          7 | print 16+00 to 20+00 except 19+00 to 22+00 width 0 ft to 12 ft
+            |       ^^^^^^^^^^^^^^^^^^^^^^^^^^^^^^^^^^^^
+      """
+    expect run_command("-", input: job) == CommandResult { exit_code: 1, stderr: "{expected}\n" }
+  })
+}
+
 test "a file that can't be read, or a wrong command line, exits with 2" with scenarios {
   with_tool(() => {
     write_file("binary", [0xff, 0xfe])

@@ -225,9 +225,64 @@ test "a strip has an area, and a taper follows real distance" {
     ("({taper}) * 2 in * 145 lb/ft3", "43.50 ton"),
     ("10+00 to 20+00 except 11+00 to 16+00 width 9 ft", "500.00 yd2"),
     ("12+00 to 15+00 width 0 ft to 12 ft", "0.00 yd2"),
-    ("10+00 to 19+00 except 10+00 to 15+00 width 0 ft to 12 ft as ft2", "2,400.00 ft2"),
+    ("(10+00 to 19+00 except 10+00 to 15+00) width 0 ft to 12 ft as ft2", "2,400.00 ft2"),
   ])
   expect outcome("{route}\nlet width = 9 ft\nprint \"\" 10+00 to 11+00 width width") == "100.00 yd2"
+}
+
+const flare = """
+  road 0+00 to 50+00 in ft
+  break creek: 12+00 back = 15+00 ahead
+  let flare = 10+00 to 23+00
+  let bridge = 21+00 to 25+00
+  """
+
+const taper_after_cut = "a taper after a cut could be read two ways: taper first and cut afterward, or put the cut range in parentheses to taper what's left"
+
+test "a taper straight after a cut is refused, whatever the cut removes" {
+  cut = each(
+    "flare except bridge",
+    "flare within 0+00 to 50+00",
+    "flare except 40+00 to 41+00",
+    "flare except flare",
+    "flare except (bridge)",
+    "(flare) except bridge",
+    "(flare except bridge) within flare",
+    "flare except 16+00 to 17+00 within 17+00 to 20+00",
+  )
+  widths = each("0 ft to 12 ft", "12 ft to 12 ft", "(0 ft to 12 ft)", "grow")
+  line = each(
+    "print \"Flare\" {cut} width {widths} as ft2",
+    "let unused = 2 * ({cut} width {widths} except bridge)",
+  )
+  expect outcome("{flare}\nlet grow = 0 ft to 12 ft\n{line}") == "6: {taper_after_cut}"
+}
+
+test "a taper may come before a cut, or after one that's in parentheses or named" {
+  file = """
+    {flare}
+    let left = flare except bridge
+    print "Taper, then cut" flare width 0 ft to 12 ft except bridge as ft2
+    print "Cut, then taper" (flare except bridge) width 0 ft to 12 ft as ft2
+    print "Named" left width 0 ft to 12 ft as ft2
+    print "Constant" flare except bridge width 12 ft as ft2
+    """
+  expect run(source.split_lines(file)).lines() == [
+    "Taper, then cut  3,840.00  ft2",
+    "Cut, then taper  4,800.00  ft2",
+    "Named            4,800.00  ft2",
+    "Constant         9,600.00  ft2",
+  ]
+}
+
+test "the README's tapers and cuts" {
+  for (expression, expected) in [
+    ("10+00 to 20+00 width 0 ft to 12 ft except 18+00 to 22+00", "3,840.00 ft2"),
+    ("(10+00 to 20+00 except 18+00 to 22+00) width 0 ft to 12 ft", "4,800.00 ft2"),
+    ("10+00 to 20+00 except 18+00 to 22+00 width 0 ft to 12 ft", "2: {taper_after_cut}"),
+  ] {
+    expect outcome("road 0+00 to 50+00 in ft\nprint \"\" {expression} as ft2") == expected
+  }
 }
 
 test "widths that make no sense are refused" {
