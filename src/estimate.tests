@@ -116,13 +116,35 @@ fn Job.add_span(edit self, from: Int, to: Int) {
 }
 
 // The taper widens by `slope` with each step, or narrows if that's negative.
-fn Job.add_taper(edit self, from: Int, to: Int, narrowest: Int, slope: Int) {
+fn Job.add_taper(edit self, along: Str, from: Int, to: Int, narrowest: Int, slope: Int) {
   first = narrowest + max(-slope, 0) * (to - from)
   last = first + slope * (to - from)
   @define_strip(
-    "{@span(from, to)} width {first} {@style.unit} to {last} {@style.unit}",
+    "{along} width {first} {@style.unit} to {last} {@style.unit}",
     tally_by(at => if from <= at < to { 2 * first + slope * (2 * (at - from) + 1) } else { 0 }),
   )
+}
+
+// A cut takes a taper only in parentheses or by name, and then only if it's unbroken.
+fn Job.add_cut_taper(edit self, cut: Str, tally: [Int], narrowest: Int, slope: Int) {
+  @define_range(cut, tally)
+  name = pick(@ranges, 0).name
+  @define_strip("{cut} width 3 {@style.unit}", tally.map(count => 6 * count))
+
+  widths = "width {narrowest} {@style.unit} to 3 {@style.unit}"
+  if @spans(tally).size > 1 {
+    for along in ["{cut}", "({cut})", "{name}"] {
+      expect @print("{along} {widths}").starts_with("a taper needs an unbroken range")
+    }
+
+    return
+  }
+
+  expect @print("{cut} {widths}").starts_with("a taper after a cut could be read two ways")
+  from = tally.find(1) else 0
+  for along in ["({cut})", "{name}"] {
+    @add_taper(along, from, from + tally.sum(), narrowest, slope)
+  }
 }
 
 // Picks count back from the newest value, so that a line tends to build on those just above it.
@@ -135,6 +157,7 @@ type Line =
   | except(Small, Small)
   | lane(Small, width: Small)
   | taper(Place, Place, narrowest: Small, slope: Small)
+  | cut_taper(Small, Small, is_within: Bool, narrowest: Small, slope: Small)
   | join_strips(Small, Small)
   | strip_within(Small, Small)
   | strip_except(Small, Small)
@@ -144,7 +167,16 @@ type Lines = List<Line> where it.size <= 8
 fn Job.add(edit self, line: Line) {
   match line {
     :span(a, b) => @add_span(min(a, b), max(a, b))
-    :taper(a, b, narrowest, slope) => @add_taper(min(a, b), max(a, b), narrowest, slope - 3)
+    :taper(a, b, narrowest, slope) => {
+      (from, to) = (min(a, b), max(a, b))
+      @add_taper(@span(from, to), from, to, narrowest, slope - 3)
+    }
+    :cut_taper(x, y, is_within, narrowest, slope) => {
+      (a, b) = (pick(@ranges, x), pick(@ranges, y))
+      (word, kept) = if is_within { ("within", 1) } else { ("except", 0) }
+      tally = tally_by(at => if b.tally[at] == kept { a.tally[at] } else { 0 })
+      @add_cut_taper("{a.name} {word} {b.name}", tally, narrowest, slope - 3)
+    }
     :lane(r, width) => {
       along = pick(@ranges, r)
       @define_strip(
