@@ -54,6 +54,13 @@ test "a repeated station is refused until its qualifiers leave one stretch" {
   expect outcome(loops, "3+00 after a before b") == "700"
 }
 
+test "both stations of a backward break need a qualifier" {
+  station = each("30+00", "28+00")
+  expect outcome(route, station)
+    == "4: station {station} occurs twice: write `{station} before mill` or `{station} after mill` [3]"
+  expect outcome(route, each("30+00 before mill", "28+00 after mill")) == "1700"
+}
+
 test "a station that one break skips and a later one restores names one place" {
   restored =
     "road 0+00 to 9+00 in ft\nbreak a: 2+00 back = 5+00 ahead\nbreak b: 6+00 back = 3+00 ahead"

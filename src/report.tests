@@ -332,6 +332,10 @@ test "values of the wrong kind are refused" {
     == "2: on a metric road, write `t` for 1,000 kg or `uston` for 2,000 lb"
 }
 
+test "a name over a number with a unit divides by that unit" {
+  expect outcome("{route}\nlet n = 3\nprint \"\" 1200 ft2 * n/4 in") == "10,800.00 ft"
+}
+
 test "a name is defined once, before it's used" {
   expect outcome("{route}\nlet lane = 12 ft\nprint lane * 2") == "lane * 2 24.00 ft"
   expect outcome("{route}\nlet a = 1\nlet A = 2\nprint a\nprint A") == "a 1.00 A 2.00"
