@@ -130,6 +130,10 @@ say that a run ends, or that it can't crash or run out of memory.
 - `A to B` is as long as the distance from A to B. `within`, `except` and `+` keep just the road
   that they should, a length counts each part of it once, and `+` refuses just the ranges that
   overlap.
+- `width` refuses a taper just if its range is broken, or is marked as coming straight from a cut.
+  Just `within` and `except` mark a range so, and a name or parentheses never have the mark. A
+  constant width that isn't negative is accepted on any range. That the mark reaches `width` from
+  the step before it is only tested.
 - An uncut strip's area is its length times its mean width. A cut keeps just the part that it
   should, in the taper's own shape, and the area is exactly that of what's kept.
 - `X within R` and `X except R` add up to exactly X, and `A + B` is exactly A plus B. That holds for
@@ -139,6 +143,8 @@ say that a run ends, or that it can't crash or run out of memory.
 - Sums, differences, products and quotients of quantities have exactly the right amount and
   dimension. Quantities of different dimensions can't be added, subtracted or converted.
 - `round_up` gives a whole number of steps that's enough, with less than one step to spare.
+- A unit with `t` in it on a road in feet, or `ton` or `gal` on one in meters, is refused, and is
+  never given a size, in a value or in a row. No other unit is refused for the kind of road.
 - A foot of stationing is 0.3048 m. Before it's rounded, a row's number times its unit is exactly
   the quantity, the range's length or the strip's area. The size of that unit is only tested.
 - A name gets its expression's value, and no later line changes it.

@@ -104,7 +104,22 @@ fn explain(error: QuantityError, mark: Mark) -> Mistake {
   })
 }
 
+// Whether any word of a unit could mean two sizes on this kind of road.
+pub spec fn has_two_sizes(system: System, unit: Str) -> Bool {
+  words = unit.split('/').remaining()
+  match system {
+    :us => words.has("t")
+    :metric => words.has("ton") or words.has("gal")
+  }
+}
+
 pub fn Scope.unit(self, written: Name) -> Quantity {
+  claim if has_two_sizes(@alignment.declared.system, written.text) {
+    fails
+  } else {
+    succeeds or units.compound failed _
+  }
+
   for word in written.text.split('/') {
     if units.advice_against(@alignment.declared.system, word) is some(advice) {
       fail written.mark.mistake(advice)
@@ -160,6 +175,8 @@ spec fn is_width(width: Quantity) -> Bool {
 }
 
 fn width_of(operand: Operand) -> Ratio {
+  claim succeeds == (operand.value is :quantity(given) and is_width(given))
+
   width = length_of(operand).amount
   if width.sign() < 0 { fail operand.mark.mistake("a width can't be negative") }
   width
@@ -382,9 +399,18 @@ fn Scope.apply(self, operator: Operator, left: Operand, right: Operand) -> Opera
     left.value is :range(along) and result.value is :strip(laid) and match right.value {
       :quantity(width) =>
         is_width(width) and identical(laid, Strip.new(along, width.amount, width.amount))
-      :widths(first, last) =>
-        along.spans.size <= 1 and identical(laid, Strip.new(along, first, last))
+      :widths(first, last) => identical(laid, Strip.new(along, first, last))
       else => false
+    }
+  }
+
+  // A taper is refused just on a broken range, or straight after a cut. A constant width isn't.
+  claim if succeeds { result.is_bare_cut == (operator is :within | :except) }
+  claim if operator is :width and left.value is :range(along) {
+    match right.value {
+      :widths(_, _) => succeeds == (along.spans.size <= 1 and not left.is_bare_cut)
+      :quantity(width) => succeeds == is_width(width)
+      else => fails
     }
   }
 
@@ -498,6 +524,8 @@ fn Scope.look_up(self, name: Str, mark: Mark) -> Value {
 fn Scope.operand(self, expression: Expression) -> Operand {
   claim if succeeds { nothing_was_wrong() }
   claim if fails AlreadyReported(_) { @has_faulty_name() }
+  claim if succeeds { not result.is_bare_cut }
+  claim before units.compound(unit) { not has_two_sizes(@alignment.declared.system, unit) }
 
   Operand { value: @evaluate(expression), mark: expression.mark }
 }
@@ -505,6 +533,7 @@ fn Scope.operand(self, expression: Expression) -> Operand {
 pub fn Scope.evaluate(self, expression: Expression) -> Value {
   claim if succeeds { nothing_was_wrong() }
   claim if fails AlreadyReported(_) { @has_faulty_name() }
+  claim before units.compound(unit) { not has_two_sizes(@alignment.declared.system, unit) }
   claim if succeeds
       and expression.form is :station(place)
       and @alignment.resolve(place, expression.mark) returns position {

@@ -1,7 +1,7 @@
 // Runs a whole file, and lays out what it prints.
 import unicode
 import ./alignment { Alignment }
-import ./evaluate { AlreadyReported, Scope, nothing_was_wrong }
+import ./evaluate { AlreadyReported, Scope, has_two_sizes, nothing_was_wrong }
 import ./quantity { Quantity }
 import ./ratio { Ratio }
 import ./source { Mark, Mistake, Mistakes }
@@ -104,6 +104,11 @@ pub fn run(lines: [Text]) -> Text {
     any syntax.parse(_) returned program {
       Scope.define.calls.size + row.calls.size == program.statements.size
     }
+  }
+
+  // A unit that could mean two sizes on this road is never given a size.
+  claim before units.compound(unit) {
+    any Scope.new(road) returned _ { not has_two_sizes(road.declared.system, unit) }
   }
 
   // A file is never refused without a reason.
