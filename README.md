@@ -130,10 +130,9 @@ say that a run ends, or that it can't crash or run out of memory.
 - `A to B` is as long as the distance from A to B. `within`, `except` and `+` keep just the road
   that they should, a length counts each part of it once, and `+` refuses just the ranges that
   overlap.
-- `width` refuses a taper just if its range is broken, or is marked as coming straight from a cut.
-  Just `within` and `except` mark a range so, and a name or parentheses never have the mark. A
-  constant width that isn't negative is accepted on any range. That the mark reaches `width` from
-  the step before it is only tested.
+- `width` refuses a taper just if its range is broken, or is handed to it straight from a `within`
+  or `except`. Which range it's handed, as a line is taken apart, is only tested. A constant width
+  that isn't negative is accepted on any range.
 - An uncut strip's area is its length times its mean width. A cut keeps just the part that it
   should, in the taper's own shape, and the area is exactly that of what's kept.
 - `X within R` and `X except R` add up to exactly X, and `A + B` is exactly A plus B. That holds for
