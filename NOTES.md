@@ -7,9 +7,13 @@
 4. A station that occurs twice is never guessed at. I have to say which stretch I mean.
 5. No piece of road is lost or counted twice when I combine ranges.
 6. Units are never mixed up, and no quantity is rounded until it's printed or I ask for it. Only a
-   station that I move is, to a millionth of a foot or meter.
+   station that I move, or where a schedule cuts the road, is, to a millionth of a foot or meter.
 7. A file with a mistake in it gives me no quantities to order from.
 8. A unit that could mean two sizes on my kind of road never gives me a quantity.
+9. However I cut, join or schedule layers, each material's parts add up to exactly its whole before
+   rounding, and none of it is counted under another material.
+10. A file that was accepted before there were layers prints exactly the same report, even if it
+    uses `material`, `depth`, `of`, `every`, `volume` or `weight` as a name.
 
 ## Other rules
 - The road and its breaks apply to the whole file, wherever they stand in it.
@@ -24,7 +28,7 @@
 - A station takes at most one `after` and one `before`.
 - A move that ends halfway between two millionths goes the longer way.
 - A range can't run backward. It may be empty, and then has no `start` or `end`.
-- A width can't be negative. Other quantities can, so that they can be deducted.
+- A width or a depth can't be negative. Other quantities can, so that they can be deducted.
 - The step of `round_up` has to be more than zero. A negative quantity is rounded up toward zero.
 - What could be read two ways is refused: `1/2 in`, `a except b + c`, `RANGE - RANGE`, and a comma
   between a whole number and a digit, as in `1,200` or `round_up(7,5)`.
@@ -36,6 +40,20 @@
   or named. That holds whatever the cut removes, even nothing, and where the two widths are equal or
   come from a name. It's a mistake in the line's value. The message gives both ways out, or if the
   cut leaves a broken range, the one that works. A constant width may follow any cut.
+- Each `material` line makes a new material, even `material top: surface`. Arithmetic on a material,
+  even `surface * 1`, gives a plain density, which can't follow `of`. A row shows the name from the
+  `material` line, and not one that `let` gave it.
+- The `of` has to come straight after its depth, with no `)` or cut between. A depth without one is
+  a mistake in the line's syntax.
+- Two depths are a taper even if they're equal or come from a name. The taper runs between the ends
+  of the road that its strip covers when it's laid, after any cuts. A strip that covers no road
+  isn't broken. A constant depth may go on any strip.
+- A material that's been cut away entirely has no row. One of zero width or depth has a row.
+- A depth, and a schedule's LENGTH, can't be a range. Write `length(RANGE)`.
+- A schedule's multiples are each rounded from the exact LENGTH, so no error builds up. Two that land
+  on the same millionth make one cut. The limit of 10,000 uses the exact LENGTH too.
+- A schedule's LENGTH and unit are checked even if its value covers no road. Its one row of zero is
+  then a length for a range, an area for a strip, and a weight or a volume for layers.
 - A value with no usual unit, such as an area times a density, is printed only with `as`.
 - A place at a break prints as its ahead station, even if it came from `end(RANGE)`. Only after the
   `to` of a printed range is it the back station. A printed station has the qualifiers that it needs
