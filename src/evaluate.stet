@@ -1,6 +1,7 @@
 // Works out the value of an expression.
 import big
 import ./alignment { Alignment }
+import ./layers { Material }
 import ./quantity { Quantity, QuantityError }
 import ./range { Range, Span, covers }
 import ./ratio { Ratio }
@@ -18,6 +19,7 @@ pub type Value =
   | range(Range)
   | widths(first: Ratio, last: Ratio)  // Such as `0 ft to 12 ft`, in meters.
   | strip(Strip)
+  | material(Material)
 
 pub fn Value.describe(self) -> Text {
   match self {
@@ -26,6 +28,7 @@ pub fn Value.describe(self) -> Text {
     :range(_) => "a range"
     :widths(_, _) => "a pair of widths"
     :strip(_) => "a strip"
+    :material(_) => "a material"
   }
 }
 
@@ -142,13 +145,14 @@ pub fn Scope.area(self, surface: Strip) -> Quantity {
   Quantity { amount: surface.area().times(@tick.amount), dimension: quantity.area }
 }
 
-// Whether a quantity is the value itself, a range's length or a strip's area.
+// Whether a quantity is the value itself, a range's length, a strip's area or a material's density.
 pub spec fn Scope.measures(self, amount: Quantity, value: Value) -> Bool {
   match value {
     :quantity(same) => identical(amount, same)
     :range(part) => @is_length(amount, part.tick_count())
     :strip(surface) => amount.dimension == quantity.area
       and if surface.area() returns in_ticks { amount.amount.is_product_of(in_ticks, @tick.amount) }
+    :material(mix) => amount.dimension == quantity.density and identical(amount.amount, mix.density)
     :place(_) | :widths(_, _) => false
   }
 }
@@ -161,6 +165,7 @@ fn Scope.quantity_of(self, operand: Operand) -> Quantity {
     :quantity(amount) => amount
     :range(part) => @distance(part.length())
     :strip(surface) => @area(surface)
+    :material(mix) => mix.as_quantity()
     :place(_) | :widths(_, _) => fail operand.is_not("a quantity")
   }
 }
@@ -506,6 +511,20 @@ fn Scope.call(self, function: Function, arguments: [Operand]) -> Value {
   }
 }
 
+fn new_material(name: Name, value: Operand) -> Material {
+  density = match value.value {
+    :quantity(given) if given.dimension == quantity.density => given.amount
+    :material(other) => other.density
+    else => fail value.is_not("a density")
+  }
+
+  if density.sign() <= 0 {
+    fail value.mark.mistake("a material's density has to be more than zero")
+  }
+
+  Material { line: name.mark.line, name: name.text, density }
+}
+
 // Whether any name was defined by a line with a mistake.
 pub spec fn Scope.has_faulty_name(self) -> Bool {
   any _, definition in @names { definition.value is none }
@@ -550,6 +569,7 @@ pub fn Scope.evaluate(self, expression: Expression) -> Value {
     :name(name) => @look_up(name, expression.mark)
     :negated(inner) => :quantity(@quantity_of(@operand(inner)).negated())
     :call(function, arguments) => @call(function, arguments.map(argument => @operand(argument)))
+    :material(name, density) => :material(new_material(name, @operand(density)))
     :chain(first, steps) => {
       var so_far = @operand(first)
       for step in steps {

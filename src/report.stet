@@ -68,6 +68,7 @@ fn row(scope: Scope, print: Print) -> Row {
       stations: part.spans.map(span => scope.write_span(span)).join(", "),
     }
     :strip(surface) => quantity_row(scope, print, scope.area(surface))
+    :material(mix) => quantity_row(scope, print, mix.as_quantity())
     :widths(_, _) => fail print.value.mark.mistake(
       "these widths need a range, as in `1+00 to 2+00 width 0 ft to 12 ft`"
     )

@@ -23,6 +23,8 @@ pub type Form =
   | name(Text)
   | negated(Expression)
   | call(Function, List<Expression>)
+  // The value that a `material` line gives its name. The name is then defined as `let` would do it.
+  | material(Name, density: Expression)
   // A list and not a tree, so that a long sum doesn't nest deeply.
   | chain(Expression, List<Step>)
 
@@ -262,14 +264,26 @@ fn Parser.expression(edit self, level: Int = 0) -> Expression {
   Expression { mark: @since(first.mark), form: :chain(first, steps) }
 }
 
-fn Parser.definition(edit self) -> Statement {
-  name = @name("a name for the value")
+fn Parser.new_name(edit self, what: Str) -> Name {
+  name = @name(what)
   if units.is_unit(name.text) {
     fail name.mark.mistake("`{name.text}` is a unit, so it can't be a value's name")
   }
 
+  name
+}
+
+fn Parser.definition(edit self) -> Statement {
+  name = @new_name("a name for the value")
   @insist_on("=")
   :define(name, @expression())
+}
+
+fn Parser.material(edit self) -> Statement {
+  name = @new_name("a name for the material")
+  @insist_on(":")
+  density = @expression()
+  :define(name, Expression { mark: density.mark, form: :material(name, density) })
 }
 
 fn Parser.places(edit self) -> Places {
@@ -335,10 +349,12 @@ fn Program.add_line(edit self, text: Str, line: Size) {
     @breaks.push(parser.break_line())
   } else if parser.eat("let") {
     @statements.push(parser.definition())
+  } else if parser.eat("material") {
+    @statements.push(parser.material())
   } else if parser.eat("print") {
     @statements.push(:print(parser.print()))
   } else if parser.peek().kind is not :end {
-    fail parser.expected("`road`, `break`, `let` or `print`")
+    fail parser.expected("`road`, `break`, `let`, `material` or `print`")
   }
 
   if parser.peek().kind is not :end { fail parser.expected("the end of the line") }

@@ -7,6 +7,7 @@ fn Expression.grouped(self) -> Text {
     :negated(inner) => "-{inner.grouped()}"
     :call(function, arguments) =>
       "{function.name}[{arguments.map(one => one.grouped()).join(", ")}]"
+    :material(name, density) => "{name.text}: {density.grouped()}"
     :chain(first, steps) => "({first.grouped()}{steps.map(step => " {step.operator.text} {step.operand.grouped()}").join("")})"
   }
 }
