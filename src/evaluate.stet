@@ -493,12 +493,8 @@ fn Scope.round_up(self, subject: Operand, step: Operand) -> Quantity {
 }
 
 fn bounds_of(operand: Operand) -> Span {
-  spans = range_of(operand).spans
-  if spans.is_empty() {
-    fail operand.mark.mistake("this range is empty, so it has no ends")
-  }
-
-  Span { from: spans[0].from, to: spans[spans.size - 1].to }
+  range_of(operand).bounds()
+    else fail operand.mark.mistake("this range is empty, so it has no ends")
 }
 
 fn Scope.call(self, function: Function, arguments: [Operand]) -> Value {

@@ -36,6 +36,26 @@ pub fn between(from: Position, to: Position) -> Range {
   Range { spans: if from < to { [Span { from, to }] } else { [] } }
 }
 
+// Returns the road that any of the spans is on. They may overlap, and be in any order.
+pub fn covering(spans: [Span]) -> Range {
+  var merged = List<Span>()
+  for span in spans.sorted_by(one => one.from) {
+    if merged.last() is some(last) and span.from <= last.to {
+      merged[merged.size - 1] = Span { from: last.from, to: max(last.to, span.to) }
+    } else {
+      merged.push(span)
+    }
+  }
+
+  Range { spans: merged }
+}
+
+// Returns the span from the range's first point to its last, or none if it's empty.
+pub fn Range.bounds(self) -> Span? {
+  first = try @spans.first()
+  Span { from: first.from, to: @spans[@spans.size - 1].to }
+}
+
 // How many of the longest road's ticks are in the range, counted one by one.
 pub spec fn Range.tick_count(self) -> Int {
   range_list(0, max_ticks).sum(tick => if covers(@spans, tick) { 1 } else { 0 })

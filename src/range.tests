@@ -23,3 +23,12 @@ test "the parts of a split range join into the whole, even at the limits" {
   middle = each(0, 1, 500, max_ticks)
   expect between(middle, max_ticks).plus(between(0, middle)) == between(0, max_ticks)
 }
+
+test "spans in any order cover the ticks that any of them has" (bit_sets: List<u8>) {
+  var all: u8 = 0
+  for bits in bit_sets { all |= bits }
+  expect covering(bit_sets.flat_map(bits => of_bits(bits).spans)) == of_bits(all)
+}
+
+expect of_bits(0b0110_0110).bounds() == Span { from: 1, to: 7 }
+expect of_bits(0).bounds() is none

@@ -180,6 +180,9 @@ pub fn Strip.except(self, part: Range) -> Strip {
   @within(part.outside())
 }
 
+// Returns the road that the strip lies along, even where it has no width.
+pub fn Strip.covered(self) -> Range { range.covering(@pieces.flat_map(piece => piece.kept.spans)) }
+
 // Returns the area, as width times length in ticks.
 pub fn Strip.area(self) -> Ratio {
   claim every scale: Scale {

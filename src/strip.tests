@@ -18,3 +18,11 @@ test "a taper over the longest road is a triangle" {
   expect taper.area() == ratio.whole(4 * max_ticks)
   expect taper.within(range.between(0, max_ticks / 2)).area() == ratio.whole(max_ticks)
 }
+
+test "a strip covers the road that's left of its pieces, whatever their widths" {
+  lane = Strip.new(range.between(5, 9), ratio.whole(0), ratio.whole(0))
+  shoulder = Strip.new(range.between(0, 6), ratio.whole(1), ratio.whole(2))
+  expect lane.plus(shoulder).covered() == range.between(0, 9)
+  expect lane.plus(shoulder.except(range.between(3, 9))).covered().spans
+    == [Span { from: 0, to: 3 }, Span { from: 5, to: 9 }]
+}
