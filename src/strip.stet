@@ -1,7 +1,8 @@
 // Paved surfaces: ranges with a width that's constant or tapers evenly along real distance.
+import big { Integer }
 import ./range { Range, Span, covers }
 import ./ratio { Ratio }
-import ./road { max_ticks }
+import ./road { Position, max_ticks }
 
 part proofs/strip
 
@@ -16,6 +17,16 @@ pub spec fn Taper.width_top(self, at: Int) -> Int {
 
 pub spec fn Taper.width_bottom(self) -> Int {
   @first_width.bottom() * @last_width.bottom() * (@span.to - @span.from)
+}
+
+pub fn Taper.numerator_at(self, at: Position) -> Integer {
+  first = @first_width.numerator.mul(@last_width.denominator)
+  last = @last_width.numerator.mul(@first_width.denominator)
+  first.mul_int(@span.to - at).add(last.mul_int(at - @span.from))
+}
+
+pub fn Taper.denominator(self) -> Integer {
+  @first_width.denominator.mul(@last_width.denominator).mul_int(@span.to - @span.from)
 }
 
 // A trapezoid's area is its length times the sum of the widths at its ends, over 2.
@@ -63,11 +74,11 @@ pub proof fn splitting_keeps_the_area(taper: Taper, left: Span, right: Span, who
 }
 
 // What's left of a taper after any cuts. The taper itself is never changed, so a cut can't bend it.
-data Piece { taper: Frozen<Taper>, kept: Range }
+pub data Piece { taper: Frozen<Taper>, kept: Range }
 
 // Pieces may lie along the same road, as a lane and its shoulder do. They're shared, since a
 // running total holds every earlier total's pieces.
-pub type Strip { pieces: List<Frozen<Piece>> }
+pub type Strip { pub readonly pieces: List<Frozen<Piece>> }
 
 // A denominator for adding areas. It suits a strip if every taper's own denominator divides it.
 pub spec data Scale { bottom: Int }
