@@ -1,7 +1,7 @@
 // Works out the value of an expression.
 import big
 import ./alignment { Alignment }
-import ./layers { Material }
+import ./layers { Layers, Material, Measure }
 import ./quantity { Quantity, QuantityError }
 import ./range { Range, Span, covers }
 import ./ratio { Ratio }
@@ -20,6 +20,9 @@ pub type Value =
   | widths(first: Ratio, last: Ratio)  // Such as `0 ft to 12 ft`, in meters.
   | strip(Strip)
   | material(Material)
+  // A strip and its depths, in meters. The parser sees to it that an `of` makes this a layer next.
+  | course(Strip, first_depth: Ratio, last_depth: Ratio)
+  | layers(Layers)
 
 pub fn Value.describe(self) -> Text {
   match self {
@@ -29,6 +32,8 @@ pub fn Value.describe(self) -> Text {
     :widths(_, _) => "a pair of widths"
     :strip(_) => "a strip"
     :material(_) => "a material"
+    :course(_, _, _) => "a strip with a depth"
+    :layers(_) => "a set of layers"
   }
 }
 
@@ -145,6 +150,10 @@ pub fn Scope.area(self, surface: Strip) -> Quantity {
   Quantity { amount: surface.area().times(@tick.amount), dimension: quantity.area }
 }
 
+pub fn Scope.total(self, laid: Layers, measure: Measure) -> Quantity {
+  Quantity { amount: laid.total(measure).times(@tick.amount), dimension: measure.dimension() }
+}
+
 // Whether a quantity is the value itself, a range's length, a strip's area or a material's density.
 pub spec fn Scope.measures(self, amount: Quantity, value: Value) -> Bool {
   match value {
@@ -153,7 +162,7 @@ pub spec fn Scope.measures(self, amount: Quantity, value: Value) -> Bool {
     :strip(surface) => amount.dimension == quantity.area
       and if surface.area() returns in_ticks { amount.amount.is_product_of(in_ticks, @tick.amount) }
     :material(mix) => amount.dimension == quantity.density and identical(amount.amount, mix.density)
-    :place(_) | :widths(_, _) => false
+    :place(_) | :widths(_, _) | :course(_, _, _) | :layers(_) => false
   }
 }
 
@@ -166,7 +175,8 @@ fn Scope.quantity_of(self, operand: Operand) -> Quantity {
     :range(part) => @distance(part.length())
     :strip(surface) => @area(surface)
     :material(mix) => mix.as_quantity()
-    :place(_) | :widths(_, _) => fail operand.is_not("a quantity")
+    :layers(_) => fail operand.mark.mistake("layers aren't a quantity: use volume() or weight()")
+    :place(_) | :widths(_, _) | :course(_, _, _) => fail operand.is_not("a quantity")
   }
 }
 
@@ -187,6 +197,12 @@ fn width_of(operand: Operand) -> Ratio {
   width
 }
 
+fn depth_of(operand: Operand) -> Ratio {
+  depth = length_of(operand).amount
+  if depth.sign() < 0 { fail operand.mark.mistake("a depth can't be negative") }
+  depth
+}
+
 fn place_of(operand: Operand) -> Position {
   :place(position) = operand.value else fail operand.is_not("a station")
   position
@@ -200,6 +216,16 @@ fn strip_of(operand: Operand) -> Strip {
 fn range_of(operand: Operand) -> Range {
   :range(part) = operand.value else fail operand.is_not("a range")
   part
+}
+
+fn material_of(operand: Operand) -> Material {
+  :material(mix) = operand.value else fail operand.is_not("a material")
+  mix
+}
+
+fn layers_of(operand: Operand) -> Layers {
+  :layers(laid) = operand.value else fail operand.is_not("layers")
+  laid
 }
 
 // `a - b` could mean a shorter range, a shifted one or a length, so the file has to say which.
@@ -247,6 +273,10 @@ pub fn Scope.write_span(self, span: Span) -> Text {
   "{@alignment.station_at(span.from, :ahead)} to {@alignment.station_at(span.to, :back)}"
 }
 
+pub fn Scope.write_range(self, part: Range) -> Text {
+  part.spans.map(span => @write_span(span)).join(", ")
+}
+
 fn Scope.joined(self, first: Range, second: Range, mark: Mark) -> Range {
   first.plus(second) catch overlap {
     fail mark.mistake(
@@ -289,10 +319,26 @@ fn strip_along(left: Operand, right: Operand) -> Strip {
   Strip.new(along, first, last)
 }
 
+fn course_on(left: Operand, right: Operand) -> Value {
+  surface = strip_of(left)
+  depth = depth_of(right)
+  :course(surface, depth, depth)
+}
+
+// `of` gives a new layer its material, or picks one material out of layers.
+fn of(left: Operand, right: Operand) -> Layers {
+  match left.value {
+    :course(surface, first, last) => Layers.new(surface, first, last, material_of(right))
+    :layers(all) => all.of(material_of(right))
+    else => fail left.is_not("layers, or a strip with a depth")
+  }
+}
+
 fn within(left: Operand, right: Operand) -> Value {
   match left.value {
     :range(whole) => :range(whole.within(range_of(right)))
     :strip(whole) => :strip(whole.within(range_of(right)))
+    :layers(whole) => :layers(whole.within(range_of(right)))
     else => fail left.is_not("a range or a strip")
   }
 }
@@ -301,6 +347,7 @@ fn except(left: Operand, right: Operand) -> Value {
   match left.value {
     :range(whole) => :range(whole.except(range_of(right)))
     :strip(whole) => :strip(whole.except(range_of(right)))
+    :layers(whole) => :layers(whole.except(range_of(right)))
     else => fail left.is_not("a range or a strip")
   }
 }
@@ -321,6 +368,7 @@ fn Scope.sum(self, left: Operand, right: Operand, mark: Mark) -> Value {
     (:place(from), _) => :place(@moved(from, length_of(right), mark))
     (_, :place(from)) => :place(@moved(from, length_of(left), mark))
     (:strip(first), :strip(second)) => :strip(first.plus(second))
+    (:layers(_), _) | (_, :layers(_)) => :layers(layers_of(left).plus(layers_of(right)))
     (:range(first), :range(second)) => :range(@joined(first, second, mark))
     else => :quantity(@term_of(left).plus(@term_of(right)))
   }
@@ -422,6 +470,8 @@ fn Scope.apply(self, operator: Operator, left: Operand, right: Operand) -> Opera
   mark = left.mark.through(right.mark)
   value: Value = match operator {
     :width => :strip(strip_along(left, right))
+    :depth => course_on(left, right)
+    :of => :layers(of(left, right))
     :within => within(left, right)
     :except => except(left, right)
     :to if left.value is :quantity(_) and right.value is :quantity(_) =>
@@ -501,6 +551,8 @@ fn Scope.call(self, function: Function, arguments: [Operand]) -> Value {
   match function {
     :length => :quantity(@distance(range_of(arguments[0]).length()))
     :area => :quantity(@area(strip_of(arguments[0])))
+    :volume => :quantity(@total(layers_of(arguments[0]), :volume))
+    :weight => :quantity(@total(layers_of(arguments[0]), :weight))
     :start => :place(bounds_of(arguments[0]).from)
     :end => :place(bounds_of(arguments[0]).to)
     :round_up => :quantity(@round_up(arguments[0], arguments[1]))

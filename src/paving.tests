@@ -71,3 +71,104 @@ test "a material is named by the rules of `let`" {
     expect with_job(lines) == expected
   }
 }
+
+fn report_of(file: Str) -> List<Text> {
+  report.run(source.split_lines(file)).lines().map(row => "{row}")
+}
+
+test "layers print a row for each material, in the order of the `material` lines" {
+  file = """
+    {route}
+    material surface: 145 lb/ft3
+    material binder: 110 lb/yd2/in
+    let lanes = 10+00 to 50+00 except 20+00 to 21+50 width 24 ft
+    let shoulder = 35+00 to 45+00 width 6 ft
+    let job = (lanes depth 3 in of binder) + (lanes depth 2 in of surface) + (shoulder depth 2 in of surface)
+    print "Job" job
+    print "Job" job as yd3 places 1
+    print "Monday" job of binder within 10+00 to 29+00 after mill
+    print "All mixes" weight(job)
+    print "Surface order" round_up(weight(job of surface) * 105%, 5 ton) places 0
+    print "Patch" 100 ft2 * 2 in * surface as lb
+    """
+  expect report_of(file) == [
+    "Job: surface    1,160.00  ton  10+00 to 20+00, 21+50 to 50+00",
+    "Job: binder     1,650.00  ton  10+00 to 20+00, 21+50 to 50+00",
+    "Job: surface       592.6  yd3  10+00 to 20+00, 21+50 to 50+00",
+    "Job: binder        833.3  yd3  10+00 to 20+00, 21+50 to 50+00",
+    "Monday: binder    726.00  ton  10+00 to 20+00, 21+50 to 29+00 after mill",
+    "All mixes       2,810.00  ton",
+    "Surface order      1,220  ton",
+    "Patch           2,416.67  lb",
+  ]
+}
+
+test "`let` names the same material, and `material` makes another" {
+  lines = """
+    let top = (surface)
+    material twin: surface
+    let all = (lane depth 1 in of twin) + (lane depth 2 in of top) + (lane depth 3 in of surface)
+    print all as ft3
+    print "Top" volume(all of top) as ft3
+    """
+  expect with_job(lines).lines() == [
+    "all: surface 5,000.00 ft3 40+00 to 50+00",
+    "all: twin 1,000.00 ft3 40+00 to 50+00",
+    "Top 5,000.00 ft3",
+  ]
+}
+
+test "layers of no width or depth cover road, and those that cover none print a plain zero" {
+  expect_all([
+    ("lane depth 0 in of surface", ": surface 0.00 ton 40+00 to 50+00"),
+    ("11+00 to 16+00 width 0 ft depth 1 in of binder", ": binder 0.00 ton 11+00 to 16+00"),
+    ("lane depth 1 in of surface of binder", "0.00 ton"),
+    ("lane depth 1 in of surface except 40+00 to 50+00 as m3 places 0", "0 m3"),
+    ("12+00 to 15+00 width 1 ft depth 1 in of surface", "0.00 ton"),
+    ("volume(lane depth 1 in of surface of binder)", "0.00 yd3"),
+  ])
+}
+
+test "a depth is a length that isn't negative, on a strip, and is followed by `of` and a material" {
+  no_of = "7: expected `of` and a material after the depth, but"
+  expect_all([
+    ("lane depth -1 in of surface", "7: a depth can't be negative"),
+    ("lane depth 2 of surface", "7: expected a length, but this is a plain number"),
+    ("lane depth (10+00 to 11+00) of surface", "7: expected a length, but this is a range"),
+    ("10+00 to 11+00 depth 2 in of surface", "7: expected a strip, but this is a range"),
+    ("lane depth 2 in", "{no_of} the line ends here"),
+    ("(lane depth 2 in) of surface", "{no_of} found `)`"),
+    ("lane depth 2 in within 40+00 to 41+00 of surface", "{no_of} found `within`"),
+    ("lane depth 2 in of 145 lb/ft3", "7: expected a material, but this is a density"),
+    ("lane depth 2 in of surface * 1", "7: expected a material, but this is a density"),
+    ("lane of surface", "7: expected layers, or a strip with a depth, but this is a strip"),
+  ])
+}
+
+test "any other use of layers is refused" {
+  no_quantity = "layers aren't a quantity: use volume() or weight()"
+  for (expression, message) in [
+    ("top * 105%", no_quantity),
+    ("1 ton / top", no_quantity),
+    ("top - top", no_quantity),
+    ("-top", no_quantity),
+    ("round_up(top, 5 ton)", no_quantity),
+    ("top + 1 ton", "expected layers, but this is a weight"),
+    ("lane + top", "expected layers, but this is a strip"),
+    ("top + 10+00", "expected a length, but this is a set of layers"),
+    ("area(top)", "expected a strip, but this is a set of layers"),
+    ("length(top)", "expected a range, but this is a set of layers"),
+    ("start(top)", "expected a range, but this is a set of layers"),
+    ("top width 1 ft", "expected a range, but this is a set of layers"),
+    ("top depth 1 in of binder", "expected a strip, but this is a set of layers"),
+    ("lane within top", "expected a range, but this is a set of layers"),
+    ("volume(lane)", "expected layers, but this is a strip"),
+    ("weight(surface)", "expected layers, but this is a material"),
+    ("top as yd2", "yd2 measures an area, but layers are printed as a weight or a volume"),
+    ("top of binder as ft", "ft measures a length, but layers are printed as a weight or a volume"),
+    ("top as t", "on a road in feet, write `ton` for 2,000 lb or `tonne` for 1,000 kg"),
+  ] {
+    expect with_job("let top = lane depth 2 in of surface\nprint top\nprint {expression}")
+      == "9: {message}"
+  }
+}

@@ -2,6 +2,7 @@
 import unicode
 import ./alignment { Alignment }
 import ./evaluate { AlreadyReported, Scope, has_two_sizes, nothing_was_wrong }
+import ./layers { Layers, Measure }
 import ./quantity { Quantity }
 import ./ratio { Ratio }
 import ./source { Mark, Mistake, Mistakes }
@@ -55,20 +56,50 @@ fn quantity_row(scope: Scope, print: Print, amount: Quantity) -> Row {
   Row { label: print.label, amount: count.to_fixed(places), unit: written.text }
 }
 
-fn row(scope: Scope, print: Print) -> Row {
-  claim if succeeds { nothing_was_wrong() }
-  claim before quantity_row(_, _, amount) {
-    if scope.evaluate(print.value) returns value { scope.measures(amount, value) }
+// Layers are printed by weight, unless `as` gives a unit of volume.
+fn measure_for(scope: Scope, print: Print) -> Measure {
+  written = print.unit else return :weight
+  asked = scope.unit(written).dimension
+  Measure.all.first_where(measure => measure.dimension() == asked) else fail written.mark.mistake(
+    "{written.text} measures {asked.describe()}, but layers are printed as a weight or a volume"
+  )
+}
+
+fn material_rows(scope: Scope, print: Print, laid: Layers) -> List<Row> {
+  measure = measure_for(scope, print)
+  materials = laid.materials()
+  if materials.is_empty() {
+    return [quantity_row(scope, print, scope.total(laid, measure))]
   }
 
-  match scope.evaluate(print.value) {
+  materials.map(material => {
+    part = laid.of(material)
+    Row {
+      ..quantity_row(scope, print, scope.total(part, measure)),
+      label: "{print.label}: {material.name}",
+      stations: scope.write_range(part.covered()),
+    }
+  })
+}
+
+fn rows_for(scope: Scope, print: Print) -> List<Row> {
+  claim if succeeds { nothing_was_wrong() }
+  claim before quantity_row(_, _, amount) {
+    if scope.evaluate(print.value) returns value and value is not :layers(_) {
+      scope.measures(amount, value)
+    }
+  }
+
+  row = match scope.evaluate(print.value) {
     :quantity(amount) => quantity_row(scope, print, amount)
     :range(part) => Row {
       ..quantity_row(scope, print, scope.distance(part.length())),
-      stations: part.spans.map(span => scope.write_span(span)).join(", "),
+      stations: scope.write_range(part),
     }
     :strip(surface) => quantity_row(scope, print, scope.area(surface))
     :material(mix) => quantity_row(scope, print, mix.as_quantity())
+    :layers(laid) => return material_rows(scope, print, laid)
+    :course(_, _, _) => panic("a depth is followed by `of`")
     :widths(_, _) => fail print.value.mark.mistake(
       "these widths need a range, as in `1+00 to 2+00 width 0 ft to 12 ft`"
     )
@@ -81,6 +112,8 @@ fn row(scope: Scope, print: Print) -> Row {
       Row { label: print.label, amount: station, stations: qualifiers else "" }
     }
   }
+
+  [row]
 }
 
 fn alignment_of(program: Program) -> Alignment {
@@ -96,14 +129,14 @@ pub fn run(lines: [Text]) -> Text {
   claim if succeeds { syntax.Program.add_line never failed }
   claim if succeeds { Alignment.new never failed }
   claim if succeeds { Scope.define never failed }
-  claim if succeeds { row never failed }
+  claim if succeeds { rows_for never failed }
   claim if succeeds { nothing_was_wrong() }
 
   // Nor is any line.
   claim if succeeds { syntax.Program.add_line.calls.size == lines.size }
   claim if succeeds {
     any syntax.parse(_) returned program {
-      Scope.define.calls.size + row.calls.size == program.statements.size
+      Scope.define.calls.size + rows_for.calls.size == program.statements.size
     }
   }
 
@@ -120,12 +153,12 @@ pub fn run(lines: [Text]) -> Text {
   var rows = List<Row>(), found = List<Mistake>()
   for done, statement in program.statements {
     invariant if found.is_empty() { not scope.has_faulty_name() and nothing_was_wrong() }
-    invariant if found.is_empty() { Scope.define never failed and row never failed }
-    invariant Scope.define.calls.size + row.calls.size == done
+    invariant if found.is_empty() { Scope.define never failed and rows_for never failed }
+    invariant Scope.define.calls.size + rows_for.calls.size == done
 
     match statement {
       :define(name, expression) => scope.define(name, expression)
-      :print(print) => rows.push(row(scope, print))
+      :print(print) => rows.append(rows_for(scope, print))
     } catch e {
       match e {
         Mistake(mistake) => found.push(mistake)

@@ -33,6 +33,8 @@ pub data Step { operator: Operator, operand: Expression }
 // Operators of a higher level bind more tightly, and those of one level go from left to right.
 pub table Operator | text: Str | level: Int {
   width            | "width"   | 0
+  depth            | "depth"   | 0
+  of               | "of"      | 0
   within           | "within"  | 0
   except           | "except"  | 0
   to               | "to"      | 1
@@ -47,6 +49,8 @@ const highest_level = 3
 pub table Function | argument_count: Size | usage: Str {
   length           | 1                    | "length(RANGE)"
   area             | 1                    | "area(STRIP)"
+  volume           | 1                    | "volume(LAYERS)"
+  weight           | 1                    | "weight(LAYERS)"
   start            | 1                    | "start(RANGE)"
   end              | 1                    | "end(RANGE)"
   round_up         | 2                    | "round_up(QUANTITY, STEP)"
@@ -69,7 +73,8 @@ pub data Program {
   statements: List<Statement> = [],
 }
 
-// `width` isn't here, since it's too good a name for a value and can't be mistaken for one.
+// `width`, `depth` and `of` aren't here. They only come after a value, so they can't be mistaken
+// for one, and files use them as names.
 const reserved_words: List<Text> = ["after", "as", "before", "except", "places", "to", "within"]
 
 type Parser { text: Str, tokens: List<Token>, at: Size = 0 }
@@ -255,6 +260,10 @@ fn Parser.expression(edit self, level: Int = 0) -> Expression {
       fail operand.mark.mistake(
         "a sum after `{operator.text}` could be read two ways: add parentheses"
       )
+    }
+
+    if operator is :depth and @peek().text != "of" {
+      fail @expected("`of` and a material after the depth")
     }
 
     steps.push(Step { operator, operand })

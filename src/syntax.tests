@@ -34,6 +34,13 @@ test "width and cuts bind most loosely, and a sum after a cut needs parentheses"
     == "a sum after `within` could be read two ways: add parentheses"
 }
 
+test "`depth` and `of` bind as `width` does, and are still names" {
+  expect reading("let x = a width b * 2 depth c + d * 2 of e except f of g")
+    == "(a width (b * 2) depth (c + (d * 2)) of e except f of g)"
+  expect reading("let of = depth depth of of of") == "(depth depth of of of)"
+  expect reading("let x = weight(weight) / volume") == "(weight[weight] / volume)"
+}
+
 test "a unit belongs to the number before it" {
   expect reading("let x = 110 lb/yd2/in / depth / 2 ft") == "(110lb/yd2/in / depth / 2ft)"
   expect reading("let x = 5%") == "5%"
