@@ -17,7 +17,7 @@ pub type Value =
   | quantity(Quantity)
   | place(Position)
   | range(Range)
-  | widths(first: Ratio, last: Ratio)  // Such as `0 ft to 12 ft`, in meters.
+  | widths(first: Ratio, last: Ratio)  // Such as `0 ft to 12 ft`, in meters. They may be depths.
   | strip(Strip)
   | material(Material)
   // A strip and its depths, in meters. The parser sees to it that an `of` makes this a layer next.
@@ -41,7 +41,8 @@ pub fn Value.describe(self) -> Text {
 data Operand {
   value: Value,
   mark: Mark,
-  is_bare_cut: Bool = false,  // It comes straight from a cut, with no parentheses or name.
+  // It comes straight from a cut, or from a cut and a `width`, with no parentheses or name.
+  is_bare_cut: Bool = false,
 }
 
 fn Operand.is_not(self, wanted: Str) -> Mistake {
@@ -189,18 +190,15 @@ spec fn is_width(width: Quantity) -> Bool {
   width.dimension == quantity.length and width.amount.top() >= 0
 }
 
-fn width_of(operand: Operand) -> Ratio {
+// What a length is being used as. The rules are the same for both, and only the message differs.
+pub type Role = width | depth
+
+fn width_of(operand: Operand, role: Role = :width) -> Ratio {
   claim succeeds == (operand.value is :quantity(given) and is_width(given))
 
   width = length_of(operand).amount
-  if width.sign() < 0 { fail operand.mark.mistake("a width can't be negative") }
+  if width.sign() < 0 { fail operand.mark.mistake("a {role.name} can't be negative") }
   width
-}
-
-fn depth_of(operand: Operand) -> Ratio {
-  depth = length_of(operand).amount
-  if depth.sign() < 0 { fail operand.mark.mistake("a depth can't be negative") }
-  depth
 }
 
 fn place_of(operand: Operand) -> Position {
@@ -321,8 +319,25 @@ fn strip_along(left: Operand, right: Operand) -> Strip {
 
 fn course_on(left: Operand, right: Operand) -> Value {
   surface = strip_of(left)
-  depth = depth_of(right)
-  :course(surface, depth, depth)
+  :widths(first, last) = right.value else {
+    depth = width_of(right, :depth)
+    return :course(surface, depth, depth)
+  }
+
+  // These could be read two ways, just as a width's taper could.
+  if surface.covered().spans.size > 1 {
+    fail left.mark.mistake(
+      "a depth that tapers needs an unbroken strip. Taper the whole of it, and then use `except`"
+    )
+  }
+
+  if left.is_bare_cut {
+    fail left.mark.mistake(
+      "a taper after a cut could be read two ways: taper first and cut afterward, or put the cut strip in parentheses to taper what's left"
+    )
+  }
+
+  :course(surface, first, last)
 }
 
 // `of` gives a new layer its material, or picks one material out of layers.
@@ -395,7 +410,13 @@ fn Scope.difference(self, left: Operand, right: Operand, mark: Mark) -> Value {
   }
 }
 
-fn Scope.apply(self, operator: Operator, left: Operand, right: Operand) -> Operand {
+fn Scope.apply(
+  self,
+  operator: Operator,
+  left: Operand,
+  right: Operand,
+  role: Role = :width,
+) -> Operand {
   claim if operator is :to and (left.value, right.value) is (:place(from), :place(to)) {
     succeeds == (from <= to)
       and if succeeds {
@@ -458,7 +479,11 @@ fn Scope.apply(self, operator: Operator, left: Operand, right: Operand) -> Opera
   }
 
   // A taper is refused just on a broken range, or straight after a cut. A constant width isn't.
-  claim if succeeds { result.is_bare_cut == (operator is :within | :except) }
+  claim if succeeds {
+    result.is_bare_cut
+      == if operator is :width { left.is_bare_cut } else { operator is :within | :except }
+  }
+
   claim if operator is :width and left.value is :range(along) {
     match right.value {
       :widths(_, _) => succeeds == (along.spans.size <= 1 and not left.is_bare_cut)
@@ -475,7 +500,7 @@ fn Scope.apply(self, operator: Operator, left: Operand, right: Operand) -> Opera
     :within => within(left, right)
     :except => except(left, right)
     :to if left.value is :quantity(_) and right.value is :quantity(_) =>
-      :widths(width_of(left), width_of(right))
+      :widths(width_of(left, role), width_of(right, role))
     :to => :range(range_between(left, right, mark))
     :plus => @sum(left, right, mark)
     :minus => @difference(left, right, mark)
@@ -485,7 +510,8 @@ fn Scope.apply(self, operator: Operator, left: Operand, right: Operand) -> Opera
     fail explain(e, mark)
   }
 
-  Operand { value, mark, is_bare_cut: operator is :within | :except }
+  is_bare_cut = operator is :within | :except or (operator is :width and left.is_bare_cut)
+  Operand { value, mark, is_bare_cut }
 }
 
 // `X within R` and `X except R` add up to X, whether that's a range or a strip.
@@ -588,16 +614,16 @@ fn Scope.look_up(self, name: Str, mark: Mark) -> Value {
   definition.value else fail AlreadyReported {}
 }
 
-fn Scope.operand(self, expression: Expression) -> Operand {
+fn Scope.operand(self, expression: Expression, role: Role = :width) -> Operand {
   claim if succeeds { nothing_was_wrong() }
   claim if fails AlreadyReported(_) { @has_faulty_name() }
   claim if succeeds { not result.is_bare_cut }
   claim before units.compound(unit) { not has_two_sizes(@alignment.declared.system, unit) }
 
-  Operand { value: @evaluate(expression), mark: expression.mark }
+  Operand { value: @evaluate(expression, role), mark: expression.mark }
 }
 
-pub fn Scope.evaluate(self, expression: Expression) -> Value {
+pub fn Scope.evaluate(self, expression: Expression, role: Role = :width) -> Value {
   claim if succeeds { nothing_was_wrong() }
   claim if fails AlreadyReported(_) { @has_faulty_name() }
   claim before units.compound(unit) { not has_two_sizes(@alignment.declared.system, unit) }
@@ -621,7 +647,8 @@ pub fn Scope.evaluate(self, expression: Expression) -> Value {
     :chain(first, steps) => {
       var so_far = @operand(first)
       for step in steps {
-        so_far = @apply(step.operator, so_far, @operand(step.operand))
+        its_role: Role = if step.operator is :depth { :depth } else { :width }
+        so_far = @apply(step.operator, so_far, @operand(step.operand, its_role), role)
       }
 
       so_far.value

@@ -172,3 +172,70 @@ test "any other use of layers is refused" {
       == "9: {message}"
   }
 }
+
+test "a depth tapers along real distance, even across joined strips, and keeps its shape when cut" {
+  file = """
+    {route}
+    material level: 150 lb/ft3
+    let wedge = 10+00 to 19+00 width 0 ft to 12 ft depth 0 in to 4 in of level
+    let bay = (40+00 to 41+00 width 0 ft to 12 ft) + (41+00 to 43+00 width 12 ft)
+    print "Wedge" wedge as ft3
+    print "To the creek" wedge within 10+00 to 12+00 as ft3
+    print "Past the creek" volume(wedge except 10+00 to 15+00) as ft3
+    print "Bay" bay depth 0 in to 3 in of level as ft3
+    print "Cut first" (40+00 to 50+00 except 48+00 to 50+00) width 12 ft depth 0 in to 3 in of level as ft3
+    print "Cut after" 40+00 to 50+00 width 12 ft depth 0 in to 3 in of level except 48+00 to 50+00 as ft3
+    """
+  expect report_of(file) == [
+    "Wedge: level           800.00  ft3  10+00 to 19+00",
+    "To the creek: level     29.63  ft3  10+00 to 12+00",
+    "Past the creek         770.37  ft3",
+    "Bay: level             433.33  ft3  40+00 to 43+00",
+    "Cut first: level     1,200.00  ft3  40+00 to 48+00",
+    "Cut after: level       960.00  ft3  40+00 to 48+00",
+  ]
+}
+
+test "a depth tapers between the ends of the road that its strip covers" {
+  for (surface, volume) in [
+    ("(lane except 40+00 to 45+00)", "3,000.00 ft3"),
+    ("(40+00 to 50+00 except 40+00 to 45+00 width 12 ft)", "3,000.00 ft3"),
+    ("lane + (30+50 to 40+50 width 0 ft)", "8,923.08 ft3"),
+    ("(lane except 44+00 to 46+00) + (44+00 to 46+00 width 0 ft)", "4,800.00 ft3"),
+    ("(lane within 10+00 to 11+00)", "0.00 ft3"),
+  ] {
+    expect with_job("print \"\" volume({surface} depth 0 in to 12 in of surface) as ft3") == volume
+  }
+}
+
+test "a depth's taper is refused on broken road, and after a cut that isn't in parentheses or named" {
+  broken =
+    "a depth that tapers needs an unbroken strip. Taper the whole of it, and then use `except`"
+  after_cut = "a taper after a cut could be read two ways: taper first and cut afterward, or put the cut strip in parentheses to taper what's left"
+  for (surface, message) in [
+    ("lane except 44+00 to 46+00", broken),
+    ("(lane except 44+00 to 46+00)", broken),
+    ("lane + (10+00 to 11+00 width 1 ft)", broken),
+    ("lane except 48+00 to 50+00", after_cut),
+    ("lane within 10+00 to 50+00", after_cut),
+    ("lane within 10+00 to 11+00", after_cut),
+    ("10+00 to 20+00 except 18+00 to 22+00 width 12 ft", after_cut),
+    ("(10+00 to 20+00) within (10+00 to 20+00) width 12 ft", after_cut),
+  ] {
+    for depths in ["0 in to 3 in", "2 in to 2 in", "(0 in to 3 in)", "grow"] {
+      constant = "print {surface} depth 2 in of surface"
+      expect with_job(
+        "let grow = 0 in to 3 in\n{constant}\nprint {surface} depth {depths} of surface"
+      ) == "9: {message}"
+    }
+  }
+}
+
+test "neither end of a depth's taper is negative" {
+  expect_all([
+    ("lane depth 0 in to -1 in of surface", "7: a depth can't be negative"),
+    ("lane depth (-1 in to 0 in) of surface", "7: a depth can't be negative"),
+    ("lane depth 0 to 1 in of surface", "7: expected a length, but this is a plain number"),
+    ("10+00 to 11+00 width 1 ft to -1 ft depth 1 in of surface", "7: a width can't be negative"),
+  ])
+}
