@@ -6,6 +6,7 @@ import ./quantity { Quantity, QuantityError }
 import ./range { Range, Span, covers }
 import ./ratio { Ratio }
 import ./road { Position, ticks_per_unit }
+import ./schedule
 import ./source { Mark, Mistake }
 import ./strip { Strip }
 import ./syntax { Expression, Function, Name, Operator }
@@ -653,6 +654,21 @@ pub fn Scope.evaluate(self, expression: Expression, role: Role = :width) -> Valu
 
       so_far.value
     }
+  }
+}
+
+// Returns the pieces that `every STEP` cuts from the first point of a range to its last.
+pub fn Scope.pieces(self, covered: Range, step: Expression) -> List<Range> {
+  length = length_of(@operand(step))
+  if length.amount.sign() <= 0 {
+    fail step.mark.mistake("a schedule's length has to be more than zero")
+  }
+
+  whole = covered.bounds() else return []
+  schedule.pieces(whole, length.amount.over(@tick.amount)) catch _ {
+    fail step.mark.mistake(
+      "a schedule is at most {schedule.max_steps.with_commas()} lengths long, and {@write_span(whole)} is more"
+    )
   }
 }
 

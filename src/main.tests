@@ -125,6 +125,9 @@ test "one mistake of any kind, anywhere in a good file, leaves nothing to order 
       "print 0 * (13+50 - 10+00)",
       "print 1 yd3 as ton",
       "print unknown",
+      "material unused: 0 lb/ft3",
+      "let unused = 10+00 to 11+00 width 1 ft depth 2 in",
+      "print 10+00 to 11+00 every 0.001 ft",
       "break pond: 40+00 back = 40+00 ahead",
     ] {
       for at in [0, 8, good.size] {

@@ -1,12 +1,14 @@
 // Runs a whole file, and lays out what it prints.
 import unicode
 import ./alignment { Alignment }
-import ./evaluate { AlreadyReported, Scope, has_two_sizes, nothing_was_wrong }
+import ./evaluate { AlreadyReported, Scope, Value, has_two_sizes, nothing_was_wrong }
 import ./layers { Layers, Measure }
 import ./quantity { Quantity }
+import ./range { Range }
 import ./ratio { Ratio }
+import ./road { max_ticks }
 import ./source { Mark, Mistake, Mistakes }
-import ./syntax { Name, Print, Program }
+import ./syntax { Expression, Name, Print, Program }
 import ./units
 
 const usual_places = 2
@@ -65,32 +67,69 @@ fn measure_for(scope: Scope, print: Print) -> Measure {
   )
 }
 
-fn material_rows(scope: Scope, print: Print, laid: Layers) -> List<Row> {
+// Returns no row for a part that covers no road.
+fn part_row(scope: Scope, print: Print, amount: Quantity, covered: Range) -> Row? {
+  if covered.spans.is_empty() { return none }
+  Row { ..quantity_row(scope, print, amount), stations: scope.write_range(covered) }
+}
+
+// Returns a row for each material in each piece of road, or else one row of zero.
+fn material_rows(scope: Scope, print: Print, laid: Layers, pieces: [Range]) -> List<Row> {
   measure = measure_for(scope, print)
-  materials = laid.materials()
-  if materials.is_empty() {
-    return [quantity_row(scope, print, scope.total(laid, measure))]
+  var rows = List<Row>()
+  for material in laid.materials() {
+    whole = laid.of(material)
+    for piece in pieces {
+      part = whole.within(piece)
+      if part_row(scope, print, scope.total(part, measure), part.covered()) is some(row) {
+        rows.push(Row { ..row, label: "{print.label}: {material.name}" })
+      }
+    }
   }
 
-  materials.map(material => {
-    part = laid.of(material)
-    Row {
-      ..quantity_row(scope, print, scope.total(part, measure)),
-      label: "{print.label}: {material.name}",
-      stations: scope.write_range(part.covered()),
-    }
-  })
+  if rows.is_empty() {
+    rows.push(quantity_row(scope, print, scope.total(laid, measure)))
+  }
+
+  rows
+}
+
+fn schedule_rows(scope: Scope, print: Print, value: Value, step: Expression) -> List<Row> {
+  match value {
+    :range(whole) => scope.pieces(whole, step).filter_map(piece => {
+      part = whole.within(piece)
+      part_row(scope, print, scope.distance(part.length()), part)
+    })
+    :strip(whole) => scope.pieces(whole.covered(), step).filter_map(piece => {
+      part = whole.within(piece)
+      part_row(scope, print, scope.area(part), part.covered())
+    })
+    :layers(whole) => material_rows(scope, print, whole, scope.pieces(whole.covered(), step))
+    else => fail print.value.mark.mistake(
+      "a schedule takes a range, a strip or layers, but this is {value.describe()}"
+    )
+  }
 }
 
 fn rows_for(scope: Scope, print: Print) -> List<Row> {
   claim if succeeds { nothing_was_wrong() }
   claim before quantity_row(_, _, amount) {
-    if scope.evaluate(print.value) returns value and value is not :layers(_) {
-      scope.measures(amount, value)
+    if print.step is none
+        and scope.evaluate(print.value) returns whole
+        and whole is not :layers(_) {
+      scope.measures(amount, whole)
     }
   }
 
-  row = match scope.evaluate(print.value) {
+  value = scope.evaluate(print.value)
+  if print.step is some(step) {
+    rows = schedule_rows(scope, print, value, step)
+
+    // A value that covers no road has no pieces, and prints as it would with no schedule.
+    if not rows.is_empty() { return rows }
+  }
+
+  row = match value {
     :quantity(amount) => quantity_row(scope, print, amount)
     :range(part) => Row {
       ..quantity_row(scope, print, scope.distance(part.length())),
@@ -98,7 +137,7 @@ fn rows_for(scope: Scope, print: Print) -> List<Row> {
     }
     :strip(surface) => quantity_row(scope, print, scope.area(surface))
     :material(mix) => quantity_row(scope, print, mix.as_quantity())
-    :layers(laid) => return material_rows(scope, print, laid)
+    :layers(laid) => return material_rows(scope, print, laid, [range.between(0, max_ticks)])
     :course(_, _, _) => panic("a depth is followed by `of`")
     :widths(_, _) => fail print.value.mark.mistake(
       "these widths need a range, as in `1+00 to 2+00 width 0 ft to 12 ft`"

@@ -58,7 +58,7 @@ pub table Function | argument_count: Size | usage: Str {
 
 pub type Places = Int where 0 <= it <= 12
 
-pub data Print { label: Text, value: Expression, unit: Name?, places: Places? }
+pub data Print { label: Text, value: Expression, step: Expression?, unit: Name?, places: Places? }
 
 pub type Statement = define(Name, Expression) | print(Print)
 
@@ -73,8 +73,8 @@ pub data Program {
   statements: List<Statement> = [],
 }
 
-// `width`, `depth` and `of` aren't here. They only come after a value, so they can't be mistaken
-// for one, and files use them as names.
+// `width`, `depth`, `of` and `every` aren't here. They only come after a value, so they can't be
+// mistaken for one, and files use them as names.
 const reserved_words: List<Text> = ["after", "as", "before", "except", "places", "to", "within"]
 
 type Parser { text: Str, tokens: List<Token>, at: Size = 0 }
@@ -152,7 +152,9 @@ fn Parser.number(edit self) -> Form {
   token = @advance()
   amount = ratio.parse(token.text) else fail token.mark.mistake("`{token.text}` isn't a number")
   next = @peek()
-  continues = is_reserved(next.text) or Operator.all.any(operator => operator.text == next.text)
+  continues = is_reserved(next.text)
+    or next.text == "every"
+    or Operator.all.any(operator => operator.text == next.text)
   has_unit = next.text == "%" or (next.kind is :word and not continues)
   :number(amount, if has_unit { @unit() } else { none })
 }
@@ -307,6 +309,7 @@ fn Parser.places(edit self) -> Places {
 fn Parser.print(edit self) -> Print {
   quoted: Text? = if @peek().kind is :label { @advance().text } else { none }
   value = @expression()
+  step: Expression? = if @eat("every") { @expression() } else { none }
   unit: Name? = if @eat("as") { @unit() } else { none }
   places: Places? = if @eat("places") { @places() } else { none }
   label = if quoted is some(text) {
@@ -315,7 +318,7 @@ fn Parser.print(edit self) -> Print {
     @text[value.mark.start..value.mark.end]
   }
 
-  Print { label: label.replace("\t", " "), value, unit, places }
+  Print { label: label.replace("\t", " "), value, step, unit, places }
 }
 
 fn Parser.road_line(edit self) -> RoadLine {
