@@ -1,5 +1,5 @@
-// Compares generated estimates, which join and cut ranges and strips, with a tally that's kept for
-// each step of the road. The tally uses none of the program's code.
+// Compares generated estimates, which join and cut ranges, strips and layers, with a tally that's
+// kept for each step of the road. The tally uses none of the program's code.
 import ./report
 
 type Small = Int where 0 <= it <= 7
@@ -292,4 +292,168 @@ test "a repeated station's mistake offers each of its places, and cites the brea
 
     expect twins.size == 1
   }
+}
+
+// One lane beside one step of road. Its widths at the step's two ends are in sixes.
+data Patch { at: Int, widths: (Int, Int) }
+
+data Block { patch: Patch, depths: (Int, Int), mix: Int }
+
+// By Simpson's rule, which is exact for a width times a depth.
+fn Block.mean_section(self) -> Int {
+  ((near, far), (top, end)) = (@patch.widths, @depths)
+  near * top + (near + far) * (top + end) + far * end
+}
+
+// Two of the materials have one density, and their names aren't in the order of their lines.
+const mixes: List<(Text, Int)> = [("top", 3), ("base", 7), ("level", 3)]
+type Mix = Int where 0 <= it <= 2
+
+// The newest strip and the newest layers are named for the lines that define them.
+data Paving {
+  job: Job,
+  strip: Text = "",
+  patches: List<Patch> = [],
+  layers: Text = "",
+  blocks: List<Block> = [],
+}
+
+fn Paving.define(edit self, expression: Str) -> Text {
+  name = "v{@job.file.size}"
+  @job.file.push("let {name} = {expression}")
+  name
+}
+
+fn tally_of(patches: [Patch]) -> List<Int> {
+  tally_by(at => if patches.any(patch => patch.at == at) { 1 } else { 0 })
+}
+
+fn Paving.add_lane(edit self, from: Int, to: Int, narrowest: Int, slope: Int) {
+  first = narrowest + max(-slope, 0) * (to - from)
+  unit = @job.style.unit
+  lane =
+    "({@job.span(from, to)} width {6 * first} {unit} to {6 * (first + slope * (to - from))} {unit})"
+  @strip = @define(if @strip == "" { lane } else { "{@strip} + {lane}" })
+  for at in from..to {
+    near = first + slope * (at - from)
+    @patches.push(Patch { at, widths: (near, near + slope) })
+  }
+}
+
+fn Paving.add_layer(edit self, mix: Mix, thinnest: Int, slope: Int) {
+  tally = tally_of(@patches)
+  from = tally.find(1) else 0
+  first = thinnest + max(-slope, 0) * tally.sum()
+  unit = @job.style.unit
+  last = if slope == 0 { "" } else { "to {first + slope * tally.sum()} {unit}" }
+  layer = "({@strip} depth {first} {unit} {last} of {mixes[mix].0})"
+  if slope != 0 and @job.spans(tally).size > 1 {
+    expect @job.print(layer).starts_with("a depth that tapers needs an unbroken strip")
+    return
+  }
+
+  @layers = @define(if @layers == "" { layer } else { "{layer} + {@layers}" })
+  for patch in @patches {
+    near = first + slope * (patch.at - from)
+    @blocks.push(Block { patch, depths: (near, near + slope), mix })
+  }
+}
+
+type Change =
+  | lane(Place, Place, narrowest: Small, slope: Small)
+  | cut_strip(Place, Place, is_within: Bool)
+  | layer(Mix, thinnest: Small, slope: Small)
+  | cut_layers(Place, Place, is_within: Bool)
+  | keep(Mix)
+
+type Changes = List<Change> where it.size <= 8
+
+fn Job.cut(self, a: Int, b: Int, is_within: Bool) -> Text {
+  "{if is_within { "within" } else { "except" }} {@span(min(a, b), max(a, b))}"
+}
+
+fn Paving.apply(edit self, change: Change) {
+  match change {
+    :lane(a, b, narrowest, slope) => @add_lane(min(a, b), max(a, b), narrowest, slope - 3)
+    :layer(mix, thinnest, slope) => @add_layer(mix, thinnest, slope / 2 - 1)
+    :cut_strip(a, b, is_within) => {
+      @strip = @define("{@strip} {@job.cut(a, b, is_within)}")
+      @patches.retain(patch => (min(a, b) <= patch.at < max(a, b)) == is_within)
+    }
+    :cut_layers(a, b, is_within) => {
+      @layers = @define("{@layers} {@job.cut(a, b, is_within)}")
+      @blocks.retain(block => (min(a, b) <= block.patch.at < max(a, b)) == is_within)
+    }
+    :keep(mix) => {
+      @layers = @define("{@layers} of {mixes[mix].0}")
+      @blocks.retain(block => block.mix == mix)
+    }
+  }
+}
+
+// Writes an amount that's been added up a step at a time.
+fn Job.amount(self, per_step: Int, unit: Str) -> Text {
+  "{with_tenths(per_step * @style.tenths_per_step)} {unit}"
+}
+
+fn Job.row(self, per_step: Int, unit: Str, patches: [Patch]) -> Text {
+  "{@amount(per_step, unit)} {@spans(tally_of(patches)).join(", ")}"
+}
+
+fn Paving.check_layers(self, schedule: Str, length: Int, is_weight: Bool) {
+  (function, unit) = if is_weight { ("weight", "kg") } else { ("volume", "{@job.style.unit}3") }
+  first = @blocks.map(block => block.patch.at).min() else 0
+  var rows = List<Text>(), total = 0
+  for mix, (name, density) in mixes {
+    for piece in 0..steps {
+      part =
+        @blocks.filter(block => block.mix == mix and (block.patch.at - first) / length == piece)
+      if part.is_empty() { continue }
+      amount = part.sum(block => block.mean_section()) * if is_weight { density } else { 1 }
+      rows.push(": {name} {@job.row(amount, unit, part.map(block => block.patch))}")
+      total += amount
+    }
+  }
+
+  if rows.is_empty() { rows.push(@job.amount(0, unit)) }
+  expect @job.print("{@layers} {schedule} as {unit} places 12") == rows.join(" ")
+  expect @job.print("{function}({@layers}) as {unit} places 12") == @job.amount(total, unit)
+}
+
+fn Paving.check_strip(self, schedule: Str, length: Int) {
+  unit = "{@job.style.unit}2"
+  first = @patches.map(patch => patch.at).min() else 0
+  var rows = List<Text>()
+  for piece in 0..steps {
+    part = @patches.filter(patch => (patch.at - first) / length == piece)
+    area = part.sum(patch => 3 * (patch.widths.0 + patch.widths.1))
+    if not part.is_empty() { rows.push(@job.row(area, unit, part)) }
+  }
+
+  if rows.is_empty() { rows.push(@job.amount(0, unit)) }
+  expect @job.print("{@strip} {schedule} as {unit} places 12") == rows.join(" ")
+}
+
+test "layers and schedules match a tally of each step" (
+  style: Style,
+  aheads: [Small; 3],
+  changes: Changes,
+  spacing: Small,
+  is_weight: Bool,
+) {
+  set_time_limit(120s)
+  var paving = Paving { job: Job.new(style, aheads) }
+  for (name, density) in mixes {
+    paving.job.file.push("material {name}: {density} kg/{style.unit}3")
+  }
+
+  // Even a short list of changes then has two materials, on strips that overlap, to work on.
+  opening: List<Change> = [:lane(2, 7, 1, 5), :layer(2, 1, 2), :lane(5, 11, 2, 2), :layer(0, 0, 7)]
+  for change in opening + changes { paving.apply(change) }
+
+  length = spacing + 1
+  schedule = "every {length} * {style.step()}"
+  paving.check_layers("", steps, not is_weight)
+  paving.check_layers(schedule, length, is_weight)
+  paving.check_strip(schedule, length)
 }
