@@ -124,6 +124,7 @@ pub spec fn has_two_sizes(system: System, unit: Str) -> Bool {
 }
 
 pub fn Scope.unit(self, written: Name) -> Quantity {
+  claim if succeeds { Mark.mistake never called }
   claim if has_two_sizes(@alignment.declared.system, written.text) {
     fails
   } else {
@@ -153,6 +154,11 @@ pub fn Scope.area(self, surface: Strip) -> Quantity {
 }
 
 pub fn Scope.total(self, laid: Layers, measure: Measure) -> Quantity {
+  claim result.dimension == if measure is :weight { quantity.weight } else { quantity.volume }
+  claim if laid.total(measure) returns in_ticks {
+    result.amount.is_product_of(in_ticks, @tick.amount)
+  }
+
   Quantity { amount: laid.total(measure).times(@tick.amount), dimension: measure.dimension() }
 }
 
@@ -493,6 +499,52 @@ fn Scope.apply(
     }
   }
 
+  // So too for a depth, where it's the road that the strip covers that has to be unbroken.
+  claim if operator is :depth
+      and left.value is :strip(surface)
+      and surface.covered() returns along {
+    match right.value {
+      :widths(_, _) => succeeds == (along.spans.size <= 1 and not left.is_bare_cut)
+      :quantity(depth) => succeeds == is_width(depth)
+      else => fails
+    }
+  }
+
+  claim if succeeds and operator is :depth {
+    left.value is :strip(surface)
+      and result.value is :course(on, first, last)
+      and identical(on, surface)
+      and match right.value {
+        :quantity(depth) => identical((first, last), (depth.amount, depth.amount))
+        :widths(near, far) => identical((first, last), (near, far))
+        else => false
+      }
+  }
+
+  claim if succeeds and operator is :of {
+    right.value is :material(mix) and result.value is :layers(laid) and match left.value {
+      :course(on, first, last) => identical(laid, Layers.new(on, first, last, mix))
+      :layers(all) => identical(laid, all.of(mix))
+      else => false
+    }
+  }
+
+  // Layers are joined, cut or narrowed to a material, and no other operator takes them.
+  claim if left.value is :layers(whole) {
+    match (operator, right.value) {
+      (:plus, :layers(more)) =>
+        succeeds and result.value is :layers(both) and identical(both, whole.plus(more))
+      (:within, :range(cut)) =>
+        succeeds and result.value is :layers(part) and identical(part, whole.within(cut))
+      (:except, :range(cut)) =>
+        succeeds and result.value is :layers(part) and identical(part, whole.except(cut))
+      (:of, :material(_)) => succeeds
+      else => fails
+    }
+  } else if right.value is :layers(_) {
+    fails
+  }
+
   mark = left.mark.through(right.mark)
   value: Value = match operator {
     :width => :strip(strip_along(left, right))
@@ -659,6 +711,8 @@ pub fn Scope.evaluate(self, expression: Expression, role: Role = :width) -> Valu
 
 // Returns the pieces that `every STEP` cuts from the first point of a range to its last.
 pub fn Scope.pieces(self, covered: Range, step: Expression) -> List<Range> {
+  claim if succeeds { nothing_was_wrong() }
+
   length = length_of(@operand(step))
   if length.amount.sign() <= 0 {
     fail step.mark.mistake("a schedule's length has to be more than zero")

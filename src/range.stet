@@ -38,8 +38,15 @@ pub fn between(from: Position, to: Position) -> Range {
 
 // Returns the road that any of the spans is on. They may overlap, and be in any order.
 pub fn covering(spans: [Span]) -> Range {
+  claim every tick: Int { covers(result.spans, tick) == covers(spans, tick) }
+
+  sorted = spans.sorted_by(one => one.from)
   var merged = List<Span>()
-  for span in spans.sorted_by(one => one.from) {
+  for done, span in sorted {
+    invariant in_order(merged),
+      every one in merged { done > 0 and one.from <= sorted[done - 1].from }
+    invariant every tick: Int { covers(merged, tick) == covers(sorted[..done], tick) }
+
     if merged.last() is some(last) and span.from <= last.to {
       merged[merged.size - 1] = Span { from: last.from, to: max(last.to, span.to) }
     } else {
@@ -52,6 +59,13 @@ pub fn covering(spans: [Span]) -> Range {
 
 // Returns the span from the range's first point to its last, or none if it's empty.
 pub fn Range.bounds(self) -> Span? {
+  claim (result is none) == @spans.is_empty()
+  claim if result is some(whole) {
+    covers(@spans, whole.from) and covers(@spans, whole.to - 1) and every tick: Int {
+      if covers(@spans, tick) { whole.from <= tick < whole.to }
+    }
+  }
+
   first = try @spans.first()
   Span { from: first.from, to: @spans[@spans.size - 1].to }
 }

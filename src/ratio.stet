@@ -20,6 +20,24 @@ pub spec fn Ratio.is_product_of(self, a: Ratio, b: Ratio) -> Bool {
   @equals(a.top() * b.top(), a.bottom() * b.bottom())
 }
 
+// Any number of fractions add up to total_top / total_bottom.
+pub spec fn total_top(parts: [Ratio]) -> Int {
+  last = parts.last() else return 0
+  earlier = parts[..parts.size - 1]
+  total_top(earlier) * last.bottom() + last.top() * total_bottom(earlier)
+}
+
+pub spec fn total_bottom(parts: [Ratio]) -> Int {
+  claim result > 0
+
+  last = parts.last() else return 1
+  total_bottom(parts[..parts.size - 1]) * last.bottom()
+}
+
+pub spec fn Ratio.is_total_of(self, parts: [Ratio]) -> Bool {
+  @equals(total_top(parts), total_bottom(parts))
+}
+
 fn divide_exactly(dividend: Integer, divisor: Integer) -> Integer {
   claim result.value() * divisor.value() == dividend.value()
 

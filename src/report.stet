@@ -16,6 +16,8 @@ const usual_places = 2
 data Row { label: Text, amount: Text, unit: Text = "", stations: Text = "" }
 
 fn quantity_row(scope: Scope, print: Print, amount: Quantity) -> Row {
+  claim if succeeds { Mark.mistake never called }
+
   // Before it's rounded, the number times the unit that's printed beside it is exactly the
   // quantity.
   claim if succeeds and print.unit is some(asked) { result.unit == asked.text }
@@ -75,11 +77,17 @@ fn part_row(scope: Scope, print: Print, amount: Quantity, covered: Range) -> Row
 
 // Returns a row for each material in each piece of road, or else one row of zero.
 fn material_rows(scope: Scope, print: Print, laid: Layers, pieces: [Range]) -> List<Row> {
+  claim if succeeds { nothing_was_wrong() }
+
   measure = measure_for(scope, print)
   var rows = List<Row>()
   for material in laid.materials() {
+    invariant nothing_was_wrong()
+
     whole = laid.of(material)
     for piece in pieces {
+      invariant nothing_was_wrong()
+
       part = whole.within(piece)
       if part_row(scope, print, scope.total(part, measure), part.covered()) is some(row) {
         rows.push(Row { ..row, label: "{print.label}: {material.name}" })
@@ -95,6 +103,8 @@ fn material_rows(scope: Scope, print: Print, laid: Layers, pieces: [Range]) -> L
 }
 
 fn schedule_rows(scope: Scope, print: Print, value: Value, step: Expression) -> List<Row> {
+  claim if succeeds { nothing_was_wrong() }
+
   match value {
     :range(whole) => scope.pieces(whole, step).filter_map(piece => {
       part = whole.within(piece)

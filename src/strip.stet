@@ -20,12 +20,16 @@ pub spec fn Taper.width_bottom(self) -> Int {
 }
 
 pub fn Taper.numerator_at(self, at: Position) -> Integer {
+  claim result.value() == @width_top(at)
+
   first = @first_width.numerator.mul(@last_width.denominator)
   last = @last_width.numerator.mul(@first_width.denominator)
   first.mul_int(@span.to - at).add(last.mul_int(at - @span.from))
 }
 
 pub fn Taper.denominator(self) -> Integer {
+  claim result.value() == @width_bottom()
+
   @first_width.denominator.mul(@last_width.denominator).mul_int(@span.to - @span.from)
 }
 
@@ -192,7 +196,13 @@ pub fn Strip.except(self, part: Range) -> Strip {
 }
 
 // Returns the road that the strip lies along, even where it has no width.
-pub fn Strip.covered(self) -> Range { range.covering(@pieces.flat_map(piece => piece.kept.spans)) }
+pub fn Strip.covered(self) -> Range {
+  claim every tick: Int {
+    covers(result.spans, tick) == any piece in @pieces { covers(piece.kept.spans, tick) }
+  }
+
+  range.covering(@pieces.flat_map(piece => piece.kept.spans))
+}
 
 // Returns the area, as width times length in ticks.
 pub fn Strip.area(self) -> Ratio {

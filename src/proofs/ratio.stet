@@ -131,3 +131,15 @@ pub proof fn times_distributes(
   tops_multiply(sum, by, sum_by, a_top + b_top, bottom, by.top(), by.bottom())
   sum_by_tops(a_by, b_by, sum_by, a_top * by.top(), b_top * by.top(), bottom * by.bottom())
 }
+
+// One more fraction with the same bottom adds its top to the total's.
+pub proof fn one_more_part(parts: [Ratio], earlier_top: Int, last_top: Int, bottom: Int) {
+  require parts.size > 0
+
+  spec earlier = parts[..parts.size - 1]
+
+  require total_top(earlier) * bottom == earlier_top * total_bottom(earlier)
+  require parts[parts.size - 1].equals(last_top, bottom)
+
+  claim total_top(parts) * bottom == (earlier_top + last_top) * total_bottom(parts)
+}
