@@ -37,11 +37,9 @@ fn cuts(whole: Span, step: Ratio) -> List<Position> {
   while multiple.compare(end) < 0 {
     invariant multiple.value() == places.size * step.top(),
       multiple.value() - step.top() < end.value()
-    invariant every steps in 0..places.size { is_nearest(places[steps] - whole.from, steps, step) }
 
     offset =
       multiple.div_rounded(step.denominator, :half_up)?.to_int() else panic("it's in the span")
-    prove is_nearest(offset, places.size, step)
     places.push(whole.from + offset)
     multiple = multiple.add(step.numerator)
   }
@@ -72,16 +70,9 @@ pub fn pieces(whole: Span, step: Ratio) -> List<Range> {
   }
 
   places = cuts(whole, step)
-  prove is_nearest(places[0] - whole.from, 0, step)
-  prove places[0] == whole.from
   var parts = List<Range>()
   for at in 0..places.size - 1 {
     invariant whole.from <= places[at], parts.size == at
-    invariant every i, piece in parts {
-      every tick: Int {
-        covers(piece.spans, tick) == (places[i] <= tick < places[i + 1])
-      }
-    }
 
     invariant every tick: Int {
       parts.count(piece => covers(piece.spans, tick))

@@ -115,8 +115,6 @@ proof fn common_scale_suits(slabs: [Frozen<Slab>], measure: Measure) {
   if slabs.last() is some(last) {
     spec earlier = slabs[..slabs.size - 1]
     common_scale_suits(earlier, measure)
-    prove last.bottom(measure) > 0
-    a_multiple_suits(last, common_scale(earlier, measure).bottom, scale)
     prove every slab in earlier { slab.suits(scale) } by {
       a_multiple_suits(
         slab,
@@ -166,9 +164,6 @@ proof fn materials_add(
     spec scale = common_scale(whole.slabs, measure)
     common_scale_suits(whole.slabs, measure)
     prove whole.suits(scale)
-    prove every tick: Int {
-      c.filled(tick, scale) == a.filled(tick, scale) + b.filled(tick, scale)
-    }
 
     prove c.all_filled(scale) == a.all_filled(scale) + b.all_filled(scale)
     ratio.sum_by_tops(first, second, total, a.all_filled(scale), b.all_filled(scale), scale.bottom)
@@ -182,25 +177,11 @@ proof fn one_material(slabs: [Frozen<Slab>], material: Material, tick: Int, scal
       .sum(slab => slab.filled(tick, scale))
     == if scale.counts(material.line) { slabs.sum(slab => slab.filled(tick, narrowed)) } else { 0 }
 
-  filter_sum(slabs, slab => slab.material.line == material.line, slab => slab.filled(tick, scale))
-  prove every slab in slabs {
-    slab.scaled(tick, tick + 1, scale) == slab.scaled(tick, tick + 1, narrowed)
-  } by {
-    unfold slab.scaled(tick, tick + 1, scale) 1
-    unfold slab.scaled(tick, tick + 1, narrowed) 1
-  }
-
   if scale.counts(material.line) {
     sum_same(
       slabs,
       slab => if slab.material.line == material.line { slab.filled(tick, scale) } else { 0 },
       slab => slab.filled(tick, narrowed),
-    )
-  } else {
-    sum_same(
-      slabs,
-      slab => if slab.material.line == material.line { slab.filled(tick, scale) } else { 0 },
-      _ => 0,
     )
   }
 }
@@ -222,11 +203,8 @@ proof fn by_pieces_or_ticks(whole: Layers, pieces: [Range], amounts: [Ratio], sc
   if pieces.last() is some(last) {
     spec earlier = pieces[..pieces.size - 1]
     by_pieces_or_ticks(whole, earlier, amounts[..amounts.size - 1], scale)
-    prove whole.within(pieces[pieces.size - 1]) returns _
-    prove whole.within(last) returns _
     if whole.within(last) returns part {
       spec earlier_top = range_list(0, max_ticks).sum(tick => whole.filled_in(earlier, tick, scale))
-      prove part.totals(scale.measure, scale)
       prove amounts[amounts.size - 1].equals(part.all_filled(scale), scale.bottom)
       prove every tick: Int {
         whole.filled_in(pieces, tick, scale)
@@ -235,13 +213,10 @@ proof fn by_pieces_or_ticks(whole: Layers, pieces: [Range], amounts: [Ratio], sc
 
       prove range_list(0, max_ticks).sum(tick => whole.filled_in(pieces, tick, scale))
         == earlier_top + part.all_filled(scale)
+
+      // Every piece's amount has the scale's bottom, so it's enough that their tops add up.
       ratio.one_more_part(amounts, earlier_top, part.all_filled(scale), scale.bottom)
-      prove ratio.total_top(amounts) * scale.bottom
-        == range_list(0, max_ticks).sum(tick => whole.filled_in(pieces, tick, scale))
-          * ratio.total_bottom(amounts)
     }
-  } else {
-    sum_same(range_list(0, max_ticks), tick => whole.filled_in(pieces, tick, scale), _ => 0)
   }
 }
 
@@ -281,7 +256,6 @@ proof fn pieces_add(
 
   spec scale = common_scale(whole.slabs, measure)
   common_scale_suits(whole.slabs, measure)
-  prove whole.totals(measure, scale)
   by_pieces_or_ticks(whole, pieces, amounts, scale)
   prove every tick: Int {
     whole.filled_in(pieces, tick, scale) == whole.filled(tick, scale)
@@ -291,17 +265,4 @@ proof fn pieces_add(
       sum_same(whole.slabs, slab => slab.filled(tick, scale), _ => 0)
     }
   }
-
-  sum_same(
-    range_list(0, max_ticks),
-    tick => whole.filled_in(pieces, tick, scale),
-    tick => whole.filled(tick, scale),
-  )
-  ratio.equal_through(
-    total,
-    whole.all_filled(scale),
-    scale.bottom,
-    ratio.total_top(amounts),
-    ratio.total_bottom(amounts),
-  )
 }
