@@ -19,6 +19,21 @@ awk 'BEGIN {
 }' > job
 expect_report "Area  27,000,000.000000000000  ft2"
 
+# The longest schedule, of a wedge that's been cut into 2,000 parts and of a lift on top of it.
+awk 'BEGIN {
+  print "road 0+00 to 10000+00 in ft"
+  print "material level: 150 lb/ft3"
+  print "material top: 150 lb/ft3"
+  print "let wedge = 0+00 to 10000+00 width 0 ft to 12 ft depth 0 in to 4 in of level"
+  print "let sum0 = 0+00 to 10000+00 width 12 ft depth 2 in of top"
+  for (i = 1; i <= 2000; i++)
+    printf "let sum%d = sum%d + (wedge within %d+00 to %d+00)\n", i, i - 1, i * 5 - 5, i * 5
+  print "print \"Day\" sum2000 every 100 ft"
+  print "print \"Wedge\" weight(sum2000 of level)"
+}' > job
+expect_report "Wedge       100,000.00  ton"
+[ "$(wc -l < out)" -eq 20001 ] || { echo "expected 10,000 rows for each material"; exit 1; }
+
 # A sum of 200,000 terms on one line.
 awk 'BEGIN {
   printf "road 0+00 to 1+00 in ft\nprint \"Sum\" 1 in"
