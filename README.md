@@ -45,6 +45,40 @@ with `| head`, ends it quietly with 141. Had the flare begun at 13+50, you'd see
         3 | break creek: 12+00 back = 15+00 ahead   # skips 300 ft of stations
           | ^^^^^^^^^^^^^^^^^^^^^^^^^^^^^^^^^^^^^
 
+## Layers and schedules
+Name each material once, lay it in layers, and print them whole or a day's stations at a time. This
+is examples/overlay.road:
+
+    # Route 9 overlay
+    road 10+00 to 50+00 in ft
+    break creek: 12+00 back = 15+00 ahead
+    break mill:  30+00 back = 28+00 ahead
+
+    material surface: 145 lb/ft3
+    material binder:  110 lb/yd2/in
+
+    let lanes = 10+00 to 50+00 except 20+00 to 21+50 width 24 ft
+    let wedge = 10+00 to 19+00 width 0 ft to 12 ft depth 0 in to 4 in of binder
+    let job   = (lanes depth 3 in of binder) + (lanes depth 2 in of surface) + wedge
+
+    print "Job" job
+    print "Wedge" wedge as ft3
+    print "Daily" job every 1500 ft
+    print "Surface order" round_up(weight(job of surface) * 105%, 5 ton) places 0
+
+It prints:
+
+    Job: surface    1,087.50  ton  10+00 to 20+00, 21+50 to 50+00
+    Job: binder     1,708.67  ton  10+00 to 20+00, 21+50 to 50+00
+    Wedge: binder     800.00  ft3  10+00 to 19+00
+    Daily: surface    391.50  ton  10+00 to 20+00, 21+50 to 28+00 before mill
+    Daily: surface    435.00  ton  28+00 before mill to 41+00
+    Daily: surface    261.00  ton  41+00 to 50+00
+    Daily: binder     652.67  ton  10+00 to 20+00, 21+50 to 28+00 before mill
+    Daily: binder     660.00  ton  28+00 before mill to 41+00
+    Daily: binder     396.00  ton  41+00 to 50+00
+    Surface order      1,145  ton
+
 ## The language
 Each statement is one line, and `#` begins a comment.
 
@@ -53,7 +87,9 @@ Each statement is one line, and `#` begins a comment.
 | `road FIRST to LAST in ft` | The road's ends, and its unit: `ft` or `m`. A file has one road. |
 | `break NAME: BACK back = AHEAD ahead` | The numbering reaches BACK and carries on from AHEAD. List breaks in the order that they're driven. |
 | `let NAME = VALUE` | Names a value for the lines below. A name is defined once, and can't be a unit. |
+| `material NAME: DENSITY` | Names a material, by `let`'s rules. Its density is above zero, and it stands for that in arithmetic or a print. Two of equal density are still different materials. |
 | `print "LABEL" VALUE as UNIT places N` | Prints a row. The label, the unit and the places are each optional. |
+| `print "LABEL" VALUE every LENGTH as UNIT places N` | Prints a schedule of a range, a strip or layers. |
 
 **Stations** are written `12+50.25`, or `1+250.5` where the plus marks thousands, with no spaces. A
 plus between a whole number and a digit makes a station, so put spaces around one that adds. Other
@@ -71,14 +107,19 @@ numbers are written `1200` or `2.5`, with no commas.
 | `RANGE width 12 ft` | A strip. In arithmetic it stands for its area. |
 | `RANGE width 0 ft to 12 ft` | A strip that tapers evenly along an unbroken range |
 | `STRIP + STRIP` | Both strips. They may lie side by side, so their areas are simply added. |
-| `X within RANGE`, `X except RANGE` | The part of a range or strip that's inside, or outside, a range. A taper keeps its shape. |
+| `STRIP depth 2 in of surface` | A layer of a material |
+| `STRIP depth 0 in to 4 in of surface` | A layer whose depth tapers evenly along an unbroken strip |
+| `LAYERS + LAYERS` | All of those layers, which may be stacked or side by side |
+| `LAYERS of surface` | Only that material, which may be nothing |
+| `X within RANGE`, `X except RANGE` | The part of a range, a strip or layers that's inside, or outside, a range. A taper keeps its shape. |
+| `volume(LAYERS)`, `weight(LAYERS)` | The total of all their materials. Layers can't be used in arithmetic without one of these. |
 | `length(RANGE)`, `area(STRIP)`, `start(RANGE)`, `end(RANGE)` | What their names say |
 | `round_up(X, 5 ton)` | The least multiple of 5 tons that covers X |
 
 Multiply an area by a thickness for a volume, and that by a density for a weight. Operators bind
-from tightest to loosest as `* /`, then `+ -`, then `to`, then `width within except`, and equals go
-from left to right. So put a range or a strip in parentheses, or name it, before you add or multiply
-it: `width 6 ft to 12 ft * 2` doubles only the 12 ft.
+from tightest to loosest as `* /`, then `+ -`, then `to`, then `width depth of within except`, and
+equals go from left to right. So put a range, a strip or a layer in parentheses, or name it, before
+you add or multiply it: `width 6 ft to 12 ft * 2` doubles only the 12 ft.
 
 **Tapers and cuts.** A taper that's written straight after a `within` or `except` could be read two
 ways, so it's refused, even if the cut removes nothing or the two widths are equal. Taper first and
@@ -91,6 +132,24 @@ constant width may follow any cut. With no break on the way:
 | `10+00 to 20+00 width 0 ft to 12 ft except 18+00 to 22+00` | 3,840 ft2: the 1,000 ft taper, less its end |
 | `(10+00 to 20+00 except 18+00 to 22+00) width 0 ft to 12 ft` | 4,800 ft2: the whole taper, in the 800 ft that's left |
 | `10+00 to 20+00 except 18+00 to 22+00 width 0 ft to 12 ft` | Refused |
+
+**A depth tapers along the road, not across it.** It changes evenly with real distance from the
+strip's first point to its last, even across joined strips, and at any one station it's the same
+from edge to edge. The volume is exact where the width tapers too. The taper is refused if the road
+that the strip covers is broken. It's also refused after a `within` or `except` that isn't in
+parentheses or named, even with a `width` between. A constant depth may go on any strip.
+
+**Printing layers** gives a row for each material in them, in the order of the `material` lines. It
+shows the weight, or with `as` any unit of weight or volume, and the stations that the material
+covers. A zero width or depth still covers road.
+
+**A schedule** cuts the road at each multiple of LENGTH, in real distance from the first point that
+the whole value covers. Breaks and holes don't restart the count, and the last piece may be shorter.
+Each piece gives the rows that printing that part would, with its stations, or none if the value
+doesn't cover it. Rows go by material, and then along the road. Each is rounded by itself, so the
+printed rows may not add up to the printed whole. A schedule is refused if the value's first and
+last points are more than 10,000 LENGTHs apart. Layers or a schedule that cover no road print one
+row of zero.
 
 **Units** are `in ft yd mi mm cm m km`, any of those with 2 or 3 (`yd2`, `m3`), `gal` or `usgal`
 (231 in3), `L`, `lb`, `ton` or `uston` (2,000 lb), `kg`, `t` or `tonne`, and `%`. Divide them as in
@@ -107,7 +166,8 @@ A unit that could mean two sizes on your kind of road is refused, wherever it's 
 
 **Rounding.** Quantities are exact fractions. They're rounded only by `round_up` and for printing,
 to 2 places unless you say otherwise, with ties away from zero. Stations are kept to a millionth of
-a foot or meter, so one that's moved by a length lands on the nearest millionth.
+a foot or meter, so one that's moved by a length lands on the nearest millionth, as does each cut of
+a schedule.
 
 ## What's proved, and what's tested
 The proofs hold for every input, of the functions that do each job. They start from lines that have
@@ -138,6 +198,21 @@ say that a run ends, or that it can't crash or run out of memory.
 - `X within R` and `X except R` add up to exactly X, and `A + B` is exactly A plus B. That holds for
   the lengths of ranges and the areas of strips, however many parts they have.
 
+**Layers and schedules** (src/layers.stet, src/schedule.stet, src/evaluate.stet)
+- A layer has its strip's widths, the material that it was given, and a depth that runs from the
+  first point that the strip covers to the last. The volume of layers is exactly that of what's
+  kept of them, by the prismoidal formula, and their weight is each layer's volume times its density.
+- `depth` refuses a taper just if the road that its strip covers is broken, or the strip is handed
+  to it straight from a cut, with or without a `width` between. A constant depth that isn't negative
+  is accepted on any strip.
+- `of` keeps all of one material and none of any other. For each material, by volume or by weight,
+  `X within R` and `X except R` add up to exactly X, and `A + B` is exactly A plus B. No other
+  operator, such as `*`, takes layers.
+- A schedule's cuts are the nearest millionths to the multiples of its length, and it's refused for
+  its size just if its ends are more than 10,000 lengths apart. All the road between its ends is in
+  exactly one piece, and a material's amounts in the pieces add up to exactly its whole. Turning
+  those pieces into rows is only tested.
+
 **Quantities** (src/quantity.stet, src/ratio.stet, src/evaluate.stet, src/report.stet)
 - Sums, differences, products and quotients of quantities have exactly the right amount and
   dimension. Quantities of different dimensions can't be added, subtracted or converted.
@@ -145,7 +220,8 @@ say that a run ends, or that it can't crash or run out of memory.
 - A unit with `t` in it on a road in feet, or `ton` or `gal` on one in meters, is refused, and is
   never given a size, in a value or in a row. No other unit is refused for the kind of road.
 - A foot of stationing is 0.3048 m. Before it's rounded, a row's number times its unit is exactly
-  the quantity, the range's length or the strip's area. The size of that unit is only tested.
+  the quantity, the range's length, the strip's area or the material's density. The size of that
+  unit is only tested, and so is which amount goes in a row of layers or of a schedule.
 - A name gets its expression's value, and no later line changes it.
 
 **Mistakes** (src/report.stet, src/main.stet)
@@ -160,7 +236,11 @@ say that a run ends, or that it can't crash or run out of memory.
 - Reading the file: its lines, numbers, stations and syntax, and so which lines count as mistakes.
 - Taking an expression apart: which operands go to each operator and function, looking up a name,
   a leading minus, and subtracting where one side is a strip.
-- That `length`, `area`, `start` and `end` return what their names say.
+- That `length`, `area`, `volume`, `weight`, `start` and `end` return what their names say.
+- That each `material` line makes a different material, with the density that's written.
+- The rows of layers and schedules: which there are, and their order, labels, amounts and stations.
+  So too which ends a schedule is given, and turning its LENGTH into millionths.
+- That the words for layers and schedules can still be names.
 - The size of every unit that's written in a value or printed in a row, even `ft` and `m`. So too
   the amount of a quantity such as `12 ft`, and the choice of the usual unit.
 - Printing: the rounded digits, the stations and their qualifiers, and that the table has every row.
@@ -168,6 +248,6 @@ say that a run ends, or that it can't crash or run out of memory.
 - That a good file is accepted as a whole.
 
 Whole runs are also compared with two models that share no code with the program. One walks
-generated roads a foot at a time. The other tallies generated estimates that join and cut ranges and
-strips, in feet and in meters. The scripts in test/ run the built program on very large files, and
-with nowhere to write its report.
+generated roads a foot at a time. The other tallies generated estimates that join and cut ranges,
+strips and layers, and schedule strips and layers, in feet and in meters. The scripts in test/ run
+the built program on very large files, and with nowhere to write its report.

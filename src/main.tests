@@ -113,6 +113,27 @@ test "the README's example" with scenarios {
   })
 }
 
+const layered_example: [u8] = embed "../examples/overlay.road"
+
+test "the README's job with two materials and a schedule" with scenarios {
+  with_tool(() => {
+    write_file("job", layered_example)
+    expected = """
+      Job: surface    1,087.50  ton  10+00 to 20+00, 21+50 to 50+00
+      Job: binder     1,708.67  ton  10+00 to 20+00, 21+50 to 50+00
+      Wedge: binder     800.00  ft3  10+00 to 19+00
+      Daily: surface    391.50  ton  10+00 to 20+00, 21+50 to 28+00 before mill
+      Daily: surface    435.00  ton  28+00 before mill to 41+00
+      Daily: surface    261.00  ton  41+00 to 50+00
+      Daily: binder     652.67  ton  10+00 to 20+00, 21+50 to 28+00 before mill
+      Daily: binder     660.00  ton  28+00 before mill to 41+00
+      Daily: binder     396.00  ton  41+00 to 50+00
+      Surface order      1,145  ton
+      """
+    expect run_command("job") == CommandResult { stdout: "{expected}\n" }
+  })
+}
+
 test "one mistake of any kind, anywhere in a good file, leaves nothing to order from"
     with scenarios {
   with_tool(() => {
