@@ -1,10 +1,17 @@
 # Notes
 
+## Open question
+Should a range's end be the nearer place when its number comes up twice on the way from the start?
+With `break mill: 30+00 back = 28+00 ahead`, `27+00 to 29+00` could be 200 ft or 400 ft. "The place
+that I come to by driving on" could mean the first, but that would be a guess, which rule 4 and
+SPEC.md forbid. So the line is still refused until the end has a qualifier.
+
 ## Rules that must always hold
 1. A length is the real distance along the road, whatever the numbering does on the way.
 2. Splitting a range or a taper, at a break or anywhere else, never changes its total.
 3. A station in a gap is never accepted, and I'm shown my line and the break responsible.
-4. A station that occurs twice is never guessed at. I have to say which stretch I mean.
+4. A station that occurs twice is never guessed at. I have to say which stretch I mean, by a
+   qualifier or, for a range's end, by a start that leaves only one of its places to come to.
 5. No piece of road is lost or counted twice when I combine ranges.
 6. Units are never mixed up, and no quantity is rounded until it's printed or I ask for it. Only a
    station that I move, or where a schedule cuts the road, is, to a millionth of a foot or meter.
@@ -14,6 +21,9 @@
    rounding, and none of it is counted under another material.
 10. A file that was accepted before there were layers prints exactly the same report, even if it
     uses `material`, `depth`, `of`, `every`, `volume` or `weight` as a name.
+11. A range that's accepted in the shorter form gives exactly the quantities and stations that it
+    gives with its end written in full.
+12. A file that was accepted before there was a shorter form prints exactly the same report.
 
 ## Other rules
 - The road and its breaks apply to the whole file, wherever they stand in it.
@@ -23,8 +33,14 @@
   length are at most a billion feet or meters.
 - A station that one break skips, but that another stretch has, isn't in a gap. It's treated like
   any other station that exists, with no warning.
-- Both stations of a backward break need a qualifier, since each names a second place. Those of a
-  forward break name the one place.
+- Both stations of a backward break occur twice, since each names a second place. Those of a forward
+  break name the one place.
+- A range's start counts among the places that its end could mean, under either of a break's two
+  numbers. So with `break mill: 30+00 back = 28+00 ahead`, `29+00 before mill to 29+00` and
+  `28+00 after mill to 30+00` are refused: each could be empty or 200 ft long.
+- When a range's end could still mean two places, the message lists every place that its qualifiers
+  allow, even one behind the start. An end that names no place at all is refused for that, and not
+  for running backward.
 - A station takes at most one `after` and one `before`.
 - A move that ends halfway between two millionths goes the longer way.
 - A range can't run backward. It may be empty, and then has no `start` or `end`.
