@@ -285,15 +285,29 @@ pub fn Alignment.resolve(self, place: QualifiedStation, mark: Mark) -> Position 
     is_skipped and fails mistake and mistake.mark == mark and @blames(mistake, station)
   }
 
-  // `locate` adds up stretches, and the claim above subtracts jumps.
+  @resolve_onward(place, mark, from: 0) else panic("no place is behind the road's start")
+}
+
+// Returns the one place at or past `from` that a written station names, or none if all of its
+// places are behind that. If two are still to come, the nearer would be a guess, so it's refused.
+pub fn Alignment.resolve_onward(
+  self,
+  place: QualifiedStation,
+  mark: Mark,
+  from: Position,
+) -> Position? {
+  spec station = place.literal.station
+
+  // `locate` adds up stretches, and the claims above subtract jumps.
   prove every passed in 0..=@breaks.size {
     @road.distance_to(passed, station) == distance(@declared, @breaks[..passed], station)
   }
 
   check_notation(place.literal, @declared)
   allowed = @allowed_by(place)
-  match @road.locate(place.literal.station, allowed) {
+  match @road.locate(place.literal.station, allowed, from) {
     :at(position) => position
+    :behind => none
     :missing => fail @explain_missing(place.literal, mark)
     :repeated => fail @explain_repeated(place.literal, allowed, mark)
   }

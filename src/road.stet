@@ -58,47 +58,66 @@ pub spec fn Road.occurs(self, station: Int, allowed: Allowed, index: Int) -> Boo
     and @stretches[index].first <= station <= @stretches[index].last
 }
 
-pub type Location = missing | at(Position) | repeated
+// Whether it occurs there for someone who drives on from a place, counting that place itself.
+pub spec fn Road.occurs_onward(
+  self,
+  station: Int,
+  allowed: Allowed,
+  from: Int,
+  index: Int,
+) -> Bool {
+  @occurs(station, allowed, index) and @distance_to(index, station) >= from
+}
 
-// Finds the one place that a station names among the allowed stretches.
-pub fn Road.locate(self, station: Station, allowed: Allowed) -> Location {
+pub type Location = missing | behind | at(Position) | repeated
+
+// Finds the one place that a station names among the allowed stretches, at or past `from`.
+pub fn Road.locate(self, station: Station, allowed: Allowed, from: Position = 0) -> Location {
   claim (result is :missing) == every i in 0..@stretches.size { not @occurs(station, allowed, i) }
+  claim (result is :missing | :behind)
+    == every i in 0..@stretches.size { not @occurs_onward(station, allowed, from, i) }
   claim (result is :repeated) == any j in 0..@stretches.size {
     any i in 0..j {
-      @occurs(station, allowed, i) and @occurs(station, allowed, j)
+      @occurs_onward(station, allowed, from, i) and @occurs_onward(station, allowed, from, j)
     }
   }
 
   // An accepted station has no other reading that puts it somewhere else.
   claim if result is :at(position) {
     every i in 0..@stretches.size {
-      if @occurs(station, allowed, i) { position == @distance_to(i, station) }
+      if @occurs_onward(station, allowed, from, i) { position == @distance_to(i, station) }
     }
   }
 
-  var found: Position? = none, driven = 0
+  var found: Position? = none, is_behind = false, driven = 0
   spec var found_in = -1
   for index, stretch in @stretches {
     invariant driven == @stretches[..index].sum(part => part.last - part.first)
-    invariant every i in 0..index { @occurs(station, allowed, i) == (i == found_in) }
+    invariant every i in 0..index { @occurs_onward(station, allowed, from, i) == (i == found_in) }
+    invariant is_behind == any i in 0..index { @occurs(station, allowed, i) and i != found_in }
     invariant if found is some(position) {
       0 <= found_in < index
-        and @occurs(station, allowed, found_in)
+        and @occurs_onward(station, allowed, from, found_in)
         and position == @distance_to(found_in, station)
     } else {
       found_in == -1
     }
 
     if allowed.first <= index < allowed.end and stretch.has(station) {
-      if found is not none { return :repeated }
-      found = driven + station - stretch.first
-      spec found_in = index
+      position = driven + station - stretch.first
+      if position < from {
+        is_behind = true
+      } else {
+        if found is not none { return :repeated }
+        found = position
+        spec found_in = index
+      }
     }
 
     driven += stretch.length()
   }
 
-  if found is some(position) { :at(position) } else { :missing }
+  if found is some(position) { :at(position) } else if is_behind { :behind } else { :missing }
 }
 
 // Returns the indexes of the allowed stretches that have the station.

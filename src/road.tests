@@ -25,6 +25,15 @@ test "a backward jump repeats stations, including its own" {
   expect road.locate(5, Allowed { first: 1, end: 2 }) == :missing
 }
 
+test "only the places at or past a given one count" {
+  road = road_of([(0, 12), (10, 30)])  // Station 11 is at 11 and at 13.
+  expect road.locate(11, road.anywhere(), from: each(0, 11)) == :repeated
+  expect road.locate(11, road.anywhere(), from: each(12, 13)) == :at(13)
+  expect road.locate(11, road.anywhere(), from: 14) == :behind
+  expect road.locate(11, Allowed { first: 0, end: 1 }, from: 12) == :behind
+  expect road.locate(31, road.anywhere(), from: 14) == :missing
+}
+
 test "a road can't outgrow its positions" {
   expect road_of([(0, max_ticks)]).length == max_ticks
   expect road_of([(0, max_ticks), (0, 1)]) fails TooLong {}
