@@ -9,7 +9,7 @@ import ./road { Position, ticks_per_unit }
 import ./schedule
 import ./source { Mark, Mistake }
 import ./strip { Strip }
-import ./syntax { Expression, Function, Name, Operator }
+import ./syntax { Expression, Function, Name, Operator, Step }
 import ./units { System }
 
 part proofs/evaluate
@@ -290,13 +290,14 @@ fn Scope.joined(self, first: Range, second: Range, mark: Mark) -> Range {
   }
 }
 
+fn runs_backward(mark: Mark) -> Mistake {
+  mark.mistake("this range runs backward: its end comes first along the road")
+}
+
 fn range_between(left: Operand, right: Operand, mark: Mark) -> Range {
   from = place_of(left)
   to = place_of(right)
-  if to < from {
-    fail mark.mistake("this range runs backward: its end comes first along the road")
-  }
-
+  if to < from { fail runs_backward(mark) }
   range.between(from, to)
 }
 
@@ -659,7 +660,10 @@ pub spec fn Scope.has_faulty_name(self) -> Bool {
 
 // Whether every station and name so far had a meaning, and nothing else was found to be wrong.
 pub spec fn nothing_was_wrong() -> Bool {
-  Alignment.resolve never failed and Scope.look_up never failed and Mark.mistake never called
+  Alignment.resolve never failed
+    and Alignment.resolve_onward never failed
+    and Scope.look_up never failed
+    and Mark.mistake never called
 }
 
 fn Scope.look_up(self, name: Str, mark: Mark) -> Value {
@@ -674,6 +678,17 @@ fn Scope.operand(self, expression: Expression, role: Role = :width) -> Operand {
   claim before units.compound(unit) { not has_two_sizes(@alignment.declared.system, unit) }
 
   Operand { value: @evaluate(expression, role), mark: expression.mark }
+}
+
+// A station that stands alone after a `to` is read onward from the range's start. Returns none for
+// any other step, whose operand doesn't depend on what's to its left.
+fn Scope.range_end(self, start: Operand, step: Step) -> Operand? {
+  (:to, :place(from)) = (step.operator, start.value) else return none
+  place = try step.operand.bare_station()
+  mark = step.operand.mark
+  to = @alignment.resolve_onward(place, mark, from)
+    else fail runs_backward(start.mark.through(mark))
+  Operand { value: :place(to), mark }
 }
 
 pub fn Scope.evaluate(self, expression: Expression, role: Role = :width) -> Value {
@@ -701,7 +716,8 @@ pub fn Scope.evaluate(self, expression: Expression, role: Role = :width) -> Valu
       var so_far = @operand(first)
       for step in steps {
         its_role: Role = if step.operator is :depth { :depth } else { :width }
-        so_far = @apply(step.operator, so_far, @operand(step.operand, its_role), role)
+        end = @range_end(so_far, step)
+        so_far = @apply(step.operator, so_far, end else @operand(step.operand, its_role), role)
       }
 
       so_far.value

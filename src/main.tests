@@ -49,6 +49,19 @@ test "a repeated station is shown with the ways to write it" with scenarios {
   })
 }
 
+test "a range that runs backward is marked as a whole, and nothing is printed" with scenarios {
+  with_tool(() => {
+    expected = """
+      <stdin>:5:16: error: this range runs backward: its end comes first along the road
+          5 | print "Behind" 31+00 to 29+00
+            |                ^^^^^^^^^^^^^^
+      """
+    lines = "print \"Fine\" 28+50 after mill to 29+50\nprint \"Behind\" 31+00 to 29+00"
+    expect run_command("-", input: "{route}\n{lines}")
+      == CommandResult { exit_code: 1, stderr: "{expected}\n" }
+  })
+}
+
 test "every mistake is shown, in order" with scenarios {
   with_tool(() => {
     shown = run_command("-", input: "{route}\nprint a\nprint 1\nprint b").stderr.lines()

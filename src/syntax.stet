@@ -244,6 +244,11 @@ fn Expression.is_bare_sum(self) -> Bool {
   @form is :chain(first, steps) and steps[0].operator is :plus and first.mark.start == @mark.start
 }
 
+// Returns the station if that's all there is, with no parentheses around it.
+pub fn Expression.bare_station(self) -> QualifiedStation? {
+  if @form is :station(place) and place.literal.mark.start == @mark.start { place } else { none }
+}
+
 fn Parser.expression(edit self, level: Int = 0) -> Expression {
   claim if succeeds { Mark.mistake never called }
 
