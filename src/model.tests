@@ -114,6 +114,47 @@ test "lengths and tapers match a walk along the road, however they're split" (
     == road.print("{taper} as ft2 places 12")
 }
 
+// Returns the stakes that a station with these qualifiers could be, in the order that they're
+// passed.
+fn Survey.stakes_named(self, station: Int, after: Int?, before: Int?) -> List<Stake> {
+  @stakes.filter(
+    stake => stake.station == station
+      and (if after is some(jump) { stake.breaks_passed > jump } else { true })
+      and (if before is some(jump) { stake.breaks_passed <= jump } else { true })
+  )
+}
+
+test "a range's end is accepted only if exactly one stake from its start on has it" (
+  legs: List<Leg>,
+  picks: [u8; 3],
+) {
+  road = survey(legs)
+  start = road.stakes[Int(picks[0]) % road.stakes.size]
+
+  // About half of the ends have each kind of qualifier.
+  some_break = picks.map(pick => Int(pick) % (2 * road.jumps.size + 1))
+  after: Int? = if some_break[1] < road.jumps.size { some_break[1] } else { none }
+  before: Int? = if some_break[2] < road.jumps.size { some_break[2] } else { none }
+  qualifiers =
+    (after.map(jump => " after b{jump}") else "") + (before.map(jump => " before b{jump}") else "")
+
+  for station in 0..25 {
+    named = road.stakes_named(station, after, before)
+    to_come = named.filter(stake => stake.feet_walked >= start.feet_walked)
+    words = road.print("{road.spelled(start)} to {written(station)}{qualifiers} places 0") catch e {
+      expect to_come.size != 1
+      [mistake] = e.found else panic("the line has one mistake")
+      expect mistake.message.contains("runs backward")
+        == (to_come.is_empty() and not named.is_empty())
+      expect mistake.message.contains(": write `") == (to_come.size > 1)
+      continue
+    }
+
+    expect to_come.map(stake => "{stake.feet_walked - start.feet_walked}") == [words[0]]
+    expect words == road.print("{road.spelled(start)} to ({road.spelled(to_come[0])}) places 0")
+  }
+}
+
 const vocabulary: List<Text> = [
   "0+02", "0+04", "0+07", "0+02 to 0+04", "after", "before", "b0", "to", "width", "within",
   "except", "+", "-", "*", "/", "(", ")", ",", "0", "2 ft", "3 ton", "%", "as", "ft", "places",
