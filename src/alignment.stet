@@ -149,6 +149,13 @@ spec fn Alignment.could_mean(self, place: QualifiedStation, passed: Int) -> Bool
   @numbers(place.literal.station, passed) and @fits_qualifiers(place, passed)
 }
 
+// Whether it could mean that stretch, at a place that's no nearer the road's start than `from`.
+spec fn Alignment.could_mean_onward(self, place: QualifiedStation, from: Int, passed: Int) -> Bool {
+  0 <= passed <= @breaks.size
+    and @could_mean(place, passed)
+    and distance(@declared, @breaks[..passed], place.literal.station) >= from
+}
+
 fn Alignment.allowed_by(self, place: QualifiedStation) -> Allowed {
   claim if succeeds {
     every passed in 0..=@breaks.size {
@@ -298,6 +305,37 @@ pub fn Alignment.resolve_onward(
 ) -> Position? {
   spec station = place.literal.station
 
+  // A station gets a place just when one, and no other, is still to come.
+  claim (succeeds and result is not none)
+    == (@understands(place) and any passed in 0..=@breaks.size {
+      @could_mean_onward(place, from, passed) and every other in 0..=@breaks.size {
+        other == passed or not @could_mean_onward(place, from, other)
+      }
+    })
+
+  // It's never a guess: whichever place the writer meant, that's the one that's returned.
+  claim if succeeds {
+    every passed in 0..=@breaks.size {
+      if @could_mean_onward(place, from, passed) {
+        result is some(position) and position == distance(@declared, @breaks[..passed], station)
+      }
+    }
+  }
+
+  // It's said to be behind just when it has places, and none of them is still to come.
+  claim (succeeds and result is none)
+    == (@understands(place)
+      and (any passed in 0..=@breaks.size { @could_mean(place, passed) })
+      and every passed in 0..=@breaks.size { not @could_mean_onward(place, from, passed) })
+
+  // One that's in a gap is refused just as `resolve` says.
+  spec is_nowhere = every passed in 0..=@breaks.size { not @numbers(station, passed) }
+  spec is_skipped = any jump in @breaks { jump.back.station < station < jump.ahead.station }
+  spec is_between_ends = @declared.first.station <= station <= @declared.last.station
+  claim if @understands(place) and is_nowhere and (is_skipped or is_between_ends) {
+    is_skipped and fails mistake and mistake.mark == mark and @blames(mistake, station)
+  }
+
   // `locate` adds up stretches, and the claims above subtract jumps.
   prove every passed in 0..=@breaks.size {
     @road.distance_to(passed, station) == distance(@declared, @breaks[..passed], station)
@@ -310,5 +348,36 @@ pub fn Alignment.resolve_onward(
     :behind => none
     :missing => fail @explain_missing(place.literal, mark)
     :repeated => fail @explain_repeated(place.literal, allowed, mark)
+  }
+}
+
+// A station that names one place by itself names the same one when it's read onward.
+pub proof fn reading_onward_moves_nothing(
+  along: Alignment,
+  place: QualifiedStation,
+  mark: Mark,
+  from: Position,
+) {
+  claim if along.resolve(place, mark) returns position and position >= from {
+    along.resolve_onward(place, mark, from) returns onward and onward == position
+  }
+}
+
+// Leaving out qualifiers never gives a range's end another place than it has when written in full.
+pub proof fn qualifiers_change_nothing(
+  along: Alignment,
+  short: QualifiedStation,
+  full: QualifiedStation,
+  mark: Mark,
+  from: Position,
+) {
+  require short.literal.station == full.literal.station
+  require short.after is none or short.after?.text == full.after?.text
+  require short.before is none or short.before?.text == full.before?.text
+
+  claim if along.resolve_onward(short, mark, from) returns onward
+      and along.resolve(full, mark) returns position
+      and position >= from {
+    onward == position
   }
 }

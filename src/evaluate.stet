@@ -683,6 +683,19 @@ fn Scope.operand(self, expression: Expression, role: Role = :width) -> Operand {
 // A station that stands alone after a `to` is read onward from the range's start. Returns none for
 // any other step, whose operand doesn't depend on what's to its left.
 fn Scope.range_end(self, start: Operand, step: Step) -> Operand? {
+  claim if succeeds { nothing_was_wrong() }
+  claim if step.operator is :to
+      and start.value is :place(from)
+      and step.operand.bare_station() is some(place) {
+    if @alignment.resolve_onward(place, step.operand.mark, from) returns some(to) {
+      succeeds and result is some(end) and end.value is :place(found) and found == to
+    } else {
+      fails
+    }
+  } else {
+    succeeds and result is none
+  }
+
   (:to, :place(from)) = (step.operator, start.value) else return none
   place = try step.operand.bare_station()
   mark = step.operand.mark
