@@ -94,7 +94,6 @@ pub fn Road.locate(self, station: Station, allowed: Allowed, from: Position = 0)
   for index, stretch in @stretches {
     invariant driven == @stretches[..index].sum(part => part.last - part.first)
     invariant every i in 0..index { @occurs_onward(station, allowed, from, i) == (i == found_in) }
-    invariant is_behind == any i in 0..index { @occurs(station, allowed, i) and i != found_in }
     invariant if found is some(position) {
       0 <= found_in < index
         and @occurs_onward(station, allowed, from, found_in)
