@@ -19,6 +19,15 @@ awk 'BEGIN {
 }' > job
 expect_report "Area  27,000,000.000000000000  ft2"
 
+# 5,000 breaks each repeat 200 ft, and a patch across every one of them has no qualifier on its end.
+awk 'BEGIN {
+  print "road 0+00 to 40010+00 in ft"
+  for (i = 0; i < 5000; i++) printf "break b%d: %d+00 back = %d+00 ahead\n", i, i * 8 + 10, i * 8 + 8
+  printf "print \"Patches\" 0 ft"
+  for (i = 0; i < 5000; i++) printf " + length(%d+50 before b%d to %d+00)", i * 8 + 9, i, i * 8 + 9
+}' > job
+expect_report "Patches  750,000.00  ft"
+
 # The longest schedule, of a wedge that's been cut into 2,000 parts and of a lift on top of it.
 awk 'BEGIN {
   print "road 0+00 to 10000+00 in ft"
