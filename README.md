@@ -98,6 +98,22 @@ numbers are written `1200` or `2.5`, with no commas.
 **Qualifiers** choose among stations that occur more than once: `29+00 before mill`,
 `29+00 after mill`, or `29+00 after mill before quarry`. They have to leave exactly one stretch.
 
+**A range's end is read onward from its start.** In `A to B`, only the places numbered B that are at
+or past A count, so B needs a qualifier only if there are still two of those. With
+`break mill: 30+00 back = 28+00 ahead`:
+
+| Range | Length |
+|-|-|
+| `28+50 after mill to 29+50` | 100 ft |
+| `29+50 before mill to 29+00` | 150 ft, across the break |
+| `29+00 after mill to 29+00` | 0 ft, since A's own place counts |
+| `31+00 to 29+00` | Refused: it runs backward |
+| `27+00 to 29+00` | Refused: it could be 200 ft or 400 ft, so write `before mill` or `after mill` |
+
+A may be any station, even a named or moved one, and B may still have qualifiers. B has to be
+written out, and stand alone after the `to`. One that's in parentheses, moved or named is read like
+any other station. Printed stations keep all their qualifiers.
+
 | Value | Meaning |
 |-|-|
 | `20+00 - 10+00` | The real distance from one station to another |
@@ -180,6 +196,11 @@ say that a run ends, or that it can't crash or run out of memory.
 - A station in the road's notation is accepted just if exactly one stretch has it, among those on
   the side of each break that its `before` and `after` name. Its distance from the start is then the
   difference in the numbering, less the jumps on the way.
+- A range's end that's read onward is accepted just if exactly one of those stretches has it at or
+  past the start, and it's then that place. It's found to be behind just if it has places and none
+  of them is at or past the start. More qualifiers can't give it another place in a range that's
+  accepted, and an end that names one place by itself keeps that place. Which ends stand alone, and
+  so are read this way, is only tested.
 - One that's in a gap and occurs nowhere is refused where it's written, and its notes point to just
   the breaks that skip it. Between the road's ends there's always such a break. A wrong notation or
   an unknown break's name is reported in place of that.
@@ -240,6 +261,7 @@ say that a run ends, or that it can't crash or run out of memory.
 - That each `material` line makes a different material, with the density that's written.
 - The rows of layers and schedules: which there are, and their order, labels, amounts and stations.
   So too which ends a schedule is given, and turning its LENGTH into millionths.
+- That a whole report is the same whether its ranges' ends are written short or in full.
 - That the words for layers and schedules can still be names.
 - The size of every unit that's written in a value or printed in a row, even `ft` and `m`. So too
   the amount of a quantity such as `12 ft`, and the choice of the usual unit.
