@@ -186,24 +186,25 @@ a foot or meter, so one that's moved by a length lands on the nearest millionth,
 a schedule.
 
 ## What's proved, and what's tested
-The proofs hold for every input, of the functions that do each job. They start from lines that have
-been parsed, and end at the exact number that's handed over to be rounded for printing. They don't
-say that a run ends, or that it can't crash or run out of memory.
+Each rule below is proved, for every input, of the code that does that one job. The steps between
+those jobs are only tested: reading a line, handing each part of it to the right job with the right
+values, and printing the answer. So subtraction and `round_up` are proved, for example, but it's
+only tested that a `-` or a `round_up` in your file reaches them. The proofs don't say that a run
+ends, or that it can't crash or run out of memory.
 
 **Stations** (src/alignment.stet, src/road.stet)
 - A road and its breaks are accepted just if they keep the rules, and the road's stretches are then
   the ones that those lines declare.
-- A station in the road's notation is accepted just if exactly one stretch has it, among those on
-  the side of each break that its `before` and `after` name. Its distance from the start is then the
-  difference in the numbering, less the jumps on the way.
-- A range's end that's read onward is accepted just if exactly one of those stretches has it at or
-  past the start, and it's then that place. It's found to be behind just if it has places and none
-  of them is at or past the start. More qualifiers can't give it another place in a range that's
-  accepted, and an end that names one place by itself keeps that place. Which ends stand alone, and
-  so are read this way, is only tested.
-- One that's in a gap and occurs nowhere is refused where it's written, and its notes point to just
-  the breaks that skip it. Between the road's ends there's always such a break. A wrong notation or
-  an unknown break's name is reported in place of that.
+- A station in the road's notation is accepted just if exactly one place has its number and fits its
+  qualifiers. Its distance from the road's start is then the difference in the numbering, less the
+  jumps on the way.
+- For a range's end that's read onward, only the places at or past the range's start count. If
+  there's exactly one, that's the end. If there are more, or none, the range is refused.
+- An end that's accepted in the shorter form is the same place as in any fuller form that's
+  accepted. An end that names one place by itself is never moved by being read onward.
+- A station that's in a gap and occurs nowhere else is refused where it's written, and its notes
+  point to just the breaks that skip it. Between the road's ends there's always such a break. A wrong
+  notation or an unknown break's name is reported in place of that.
 - `A - B` is the real distance between two stations. A moved station lands on the nearest millionth
   of a foot or meter, and is refused only if that's off the road.
 
@@ -211,9 +212,8 @@ say that a run ends, or that it can't crash or run out of memory.
 - `A to B` is as long as the distance from A to B. `within`, `except` and `+` keep just the road
   that they should, a length counts each part of it once, and `+` refuses just the ranges that
   overlap.
-- `width` refuses a taper just if its range is broken, or is handed to it straight from a `within`
-  or `except`. Which range it's handed, as a line is taken apart, is only tested. A constant width
-  that isn't negative is accepted on any range.
+- `width` refuses a taper just if its range is broken, or comes straight from a `within` or
+  `except`. A constant width that isn't negative is accepted on any range.
 - An uncut strip's area is its length times its mean width. A cut keeps just the part that it
   should, in the taper's own shape, and the area is exactly that of what's kept.
 - `X within R` and `X except R` add up to exactly X, and `A + B` is exactly A plus B. That holds for
@@ -223,9 +223,9 @@ say that a run ends, or that it can't crash or run out of memory.
 - A layer has its strip's widths, the material that it was given, and a depth that runs from the
   first point that the strip covers to the last. The volume of layers is exactly that of what's
   kept of them, by the prismoidal formula, and their weight is each layer's volume times its density.
-- `depth` refuses a taper just if the road that its strip covers is broken, or the strip is handed
-  to it straight from a cut, with or without a `width` between. A constant depth that isn't negative
-  is accepted on any strip.
+- `depth` refuses a taper just if the road that its strip covers is broken, or the strip comes
+  straight from a cut, with or without a `width` between. A constant depth that isn't negative is
+  accepted on any strip.
 - `of` keeps all of one material and none of any other. For each material, by volume or by weight,
   `X within R` and `X except R` add up to exactly X, and `A + B` is exactly A plus B. No other
   operator, such as `*`, takes layers.
@@ -255,8 +255,9 @@ say that a run ends, or that it can't crash or run out of memory.
 
 **Only tested:**
 - Reading the file: its lines, numbers, stations and syntax, and so which lines count as mistakes.
-- Taking an expression apart: which operands go to each operator and function, looking up a name,
-  a leading minus, and subtracting where one side is a strip.
+- Taking an expression apart: which job each operator and function goes to, and with which values.
+  So too looking up a name, a leading minus, and subtracting where one side is a strip.
+- Which ends of ranges are read onward, and that each is read from its own range's start.
 - That `length`, `area`, `volume`, `weight`, `start` and `end` return what their names say.
 - That each `material` line makes a different material, with the density that's written.
 - The rows of layers and schedules: which there are, and their order, labels, amounts and stations.
