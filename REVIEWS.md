@@ -35,3 +35,46 @@ first two have `break mill: 30+00 back = 28+00 ahead`.
 6. A schedule's rows are each rounded, so ordering from them can fall short. With 145 lb/ft3,
    `10+00 to 10+10 width 12 ft depth 2 in of surface every 1 ft places 0` prints ten rows of 0 tons,
    for a whole of 1.45.
+
+## 2027-01-06, a second review, at 82ff273
+No bug was found. This one looked where the first didn't.
+
+**Tried, on the built program:**
+- Units: every unit, alone and divided by every other, on both kinds of road. All 10,890 conversions
+  matched a separate table.
+- 10,000 generated lines of arithmetic, with as few parentheses as possible, against exact fractions.
+  They matched, but for 230 that were refused for a fraction with a unit, as NOTES.md says.
+- 2,000 roads with overlapping breaks, named `ft`, `width`, `back` and the like. Every printed station
+  and schedule row, and every spelling that a message offered for a repeated station, pasted back to
+  the right place. Each message cited the right line and breaks.
+- Rules 10 and 12 of NOTES.md, against builds of 64e3c91 and 6ee4ac1, on 10,000 files that use `depth`,
+  `of`, `every` and the like as names. The 4,173 that those accepted print the same report today.
+- About 140 lines by hand: an estimator's shorthand, operators that meet, pasted quotes and dashes,
+  and control characters in labels. 10,000 copies of the examples with stray characters gave no
+  panic, nor did the examples cut short at every byte.
+- Odd file names, a slow pipe, a closed input, and a closed or full standard error.
+- Size: 10,000 cross sections, scheduled or with 1,000 holes, took 1 s, and 10,000 materials took 3 s.
+  A sum of 10,000 unlike quotients took 8 s. A running total of 10,000 patches, with a `let` for each,
+  took 1 s but 1.2 GB, where 2,000 took 45 MB.
+
+**For the owner to decide.** Each of these agrees with README.md or NOTES.md, but could hurt, and
+gives no warning. They have `road 10+00 to 50+00 in ft` and `let lane = 10+00 to 20+00 width 12 ft`.
+1. A backward break that's entered twice, under two names, counts twice. With
+   `30+00 back = 28+00 ahead` as both `mill` and `mill2`, `10+00 to 50+00` is 4,400 ft and not 4,200.
+   A forward break that's entered twice is refused.
+2. Subtracting a strip deducts all of its area, even where it lies beyond the first.
+   `lane - (15+00 to 25+00 width 12 ft)` is 0, while `lane except 15+00 to 25+00` is 6,000 ft2.
+   `RANGE - RANGE` is refused as having two readings, but this isn't.
+3. A cut after a sum cuts all of it. With `ramp` as `15+00 to 16+00 width 12 ft` and `bridge` as
+   `15+00 to 16+00`, `lane + ramp except bridge` is 10,800 ft2, and `lane + (ramp except bridge)` is
+   12,000 ft2. The mirror image, `a except b + c`, is refused.
+4. A percentage that's added to a count is added as a plain number. `145 ton / 20 ton + 10%` is 7.35
+   loads, and not 7.975. Added to a weight, it's refused.
+5. Converting by hand converts twice, and the row still has the expected unit.
+   `lane * 2 in * 145 lb/ft3 / 2000` prints 0.07 ton for 145, and `lane / 9` prints 148.15 yd2 for
+   1,333.33.
+6. Three slips give a row whose unit or sign is the only clue:
+   - `#` for pounds begins a comment, so `print "Asphalt" lane * 110#/yd2` prints 146,666.67 yd2.
+   - A range with a dash is a subtraction, so `10+00-20+00` is -1,000 ft.
+   - As NOTES.md says, `lane * n/4 in` divides by 4 in. With `n` as 3, it prints 108,000 ft for what
+     was meant as 27.78 yd3.
