@@ -35,3 +35,76 @@ test "feet and inches with a dash aren't subtracted" {
   expect printed("10+00 to 20+00 width 12 ft - 6 in as ft2") == "11,500.00 ft2"
   expect printed("12 ft-2 ft") == "10.00 ft"
 }
+
+type Amount = Int where 0 <= it <= 99
+
+table Blank | text: Str {
+  nothing   | ""
+  space     | " "
+  spaces    | "  "
+  tab       | "\t"
+}
+
+// Lines that take a length, which goes in place of the `?`.
+const uses_of_a_length: List<Text> = [
+  "print \"\" ? as in",
+  "print \"\" -? as in",
+  "print \"\" 1 yd - 2 * ? / 3 + 1 in",
+  "print \"\" 20+00 + ?",
+  "print \"\" round_up(1 mi, (100 yd + ?))",
+  "print \"\" a width 0 ft to 100 yd + ? except bridge",
+  "print \"\" lane depth 100 yd + ? of surface",
+  "print \"\" lane every 100 yd + ?",
+  "material mix: 9 lb/ft2 / (100 yd + ?)",
+  "let unused = ?",
+]
+
+test "a minus subtracts, unless it could be the dash of feet and inches, wherever it stands" (
+  feet: Amount,
+  tenths: Amount,
+  before: Blank,
+  after: Blank,
+  before_unit: Blank,
+) {
+  inches = "{tenths / 10}.{tenths % 10}".trim_suffix(".0")
+  (left, right) = ("{feet}{before_unit.text}ft", "{inches}{before_unit.text}in")
+  minus = "{before.text}-{after.text}"
+  for line in uses_of_a_length {
+    subtracted = with_job(line.replace("?", "({left}) - ({right})"))
+    expect not subtracted.starts_with("9: ")
+    expect with_job(line.replace("?", "{left}{minus}{right}"))
+      == if before is :nothing or after is :nothing {
+        dash_refusal("{feet}", inches)
+      } else {
+        subtracted
+      }
+  }
+
+  // The two ways that the message offers give the two meanings.
+  for (way, sign) in [("({feet} ft + {inches} in)", 1), ("{feet} ft - {inches} in", -1)] {
+    expect printed("{way} as in") == printed("{120 * feet + sign * tenths} in / 10 as in")
+  }
+}
+
+test "no other minus is taken for that dash" (before: Blank, after: Blank) {
+  for (left, right) in [
+    ("12 ft", "2 ft"),
+    ("12 in", "6 in"),
+    ("18 in", "1 ft"),
+    ("4 yd", "6 in"),
+    ("12 ft", "6 cm"),
+    ("12 ft2", "6 in2"),
+    ("12 ft2/ft", "6 in"),
+    ("12 ft", "6 in/ft * 2 ft"),
+    ("(12 ft)", "6 in"),
+    ("12 ft", "(6 in)"),
+    ("12 ft", "-6 in"),
+    ("12 ft * 2", "6 in"),
+    ("12 ft", "2 * 3 in"),
+    ("20+00", "6 in"),
+  ] {
+    subtracted = printed("({left}) - ({right})")
+    expect not subtracted.starts_with("9: ")
+    expect printed("{left}{before.text}-{after.text}{right}") == subtracted
+  }
+}
