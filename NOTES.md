@@ -20,10 +20,15 @@ SPEC.md forbid. So the line is still refused until the end has a qualifier.
 9. However I cut, join or schedule layers, each material's parts add up to exactly its whole before
    rounding, and none of it is counted under another material.
 10. A file that was accepted before there were layers prints exactly the same report, even if it
-    uses `material`, `depth`, `of`, `every`, `volume` or `weight` as a name.
+    uses `material`, `depth`, `of`, `every`, `volume` or `weight` as a name. Rule 13 overrides this.
 11. A range that's accepted in the shorter form gives exactly the quantities and stations that it
     gives with its end written in full.
 12. A file that was accepted before there was a shorter form prints exactly the same report.
+    Rule 13 overrides this too.
+13. A line with one of README.md's "Slips that are refused" never gives me a quantity, wherever in
+    the line the slip is.
+14. Every other file that was accepted before those were refused prints exactly the same report, and
+    as quickly.
 
 ## Other rules
 - The road and its breaks apply to the whole file, wherever they stand in it.
@@ -48,6 +53,9 @@ SPEC.md forbid. So the line is still refused until the end has a qualifier.
 - The step of `round_up` has to be more than zero. A negative quantity is rounded up toward zero.
 - What could be read two ways is refused: `1/2 in`, `a except b + c`, `RANGE - RANGE`, and a comma
   between a whole number and a digit, as in `1,200` or `round_up(7,5)`.
+- The dash of feet and inches is a mistake in the line's syntax, and a tab beside it counts as a
+  space. It's refused only from a number in plain `ft` to one in plain `in`, with nothing else
+  between. So `18 in-1 ft`, `(12 ft)-6 in` and `12 ft-6 in/ft * 2 ft` subtract.
 - `area * n/4 in` divides by 4 in. The row's unit shows that it isn't a volume.
 - A road in feet refuses `t`, and one in meters refuses `ton` and `gal`: alone, anywhere in a
   divided unit, or after `as`. Each is a mistake in the line's value, whose message says what to

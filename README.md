@@ -185,6 +185,14 @@ to 2 places unless you say otherwise, with ties away from zero. Stations are kep
 a foot or meter, so one that's moved by a length lands on the nearest millionth, as does each cut of
 a schedule.
 
+## Slips that are refused
+Each of these could give the wrong quantity, so it's a mistake wherever it stands in a line.
+
+**Feet and inches with a dash.** A minus between a number in `ft` and a number in `in` needs a space
+on both sides, so `12 ft-6 in`, `12 ft -6 in` and `12 ft- 6 in` are refused. Write `(12 ft + 6 in)`
+for twelve and a half feet, or `12 ft - 6 in` to subtract. Any other minus, as in `12 ft-2 ft`, needs
+no spaces.
+
 ## What's proved, and what's tested
 Each rule below is proved, for every input, of the code that does that one job. The steps between
 those jobs are only tested: reading a line, handing each part of it to the right job with the right

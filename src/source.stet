@@ -7,6 +7,9 @@ pub data Mark { line: Size, start: Size, end: Size }
 
 pub fn Mark.through(self, last: Mark) -> Mark { Mark { ..self, end: last.end } }
 
+// Whether there's no blank between this and a later part of its line.
+pub fn Mark.touches(self, next: Mark) -> Bool { @end == next.start }
+
 pub fn Mark.line_number(self) -> Int { @line + 1 }
 
 // Another line that helps to explain a mistake.

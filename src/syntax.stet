@@ -130,6 +130,19 @@ fn Parser.unit(edit self) -> Name {
   Name { text, mark: @since(first.mark) }
 }
 
+// Plans write twelve and a half feet as `12 ft-6 in`. This looks back from a number in `in` that
+// has just been read.
+fn Parser.check_for_feet_and_inches(self) {
+  [feet, unit, dash, inches, _] = @tokens[..@at].last_items(5) else return
+  if feet.kind is not :number or unit.text != "ft" or dash.text != "-" { return }
+
+  if unit.mark.touches(dash.mark) or dash.mark.touches(inches.mark) {
+    fail @since(feet.mark).mistake(
+      "a dash between feet and inches could be read two ways: write `({feet.text} ft + {inches.text} in)` to add them, or `{feet.text} ft - {inches.text} in` to subtract"
+    )
+  }
+}
+
 fn Parser.number(edit self) -> Form {
   // `area * 1/2 in` would divide by two inches, which is never what the writer meant.
   if @peek(1).text == "/" and @peek(2).kind is :number and units.is_unit(@peek(3).text) {
@@ -156,7 +169,9 @@ fn Parser.number(edit self) -> Form {
     or next.text == "every"
     or Operator.all.any(operator => operator.text == next.text)
   has_unit = next.text == "%" or (next.kind is :word and not continues)
-  :number(amount, if has_unit { @unit() } else { none })
+  unit: Name? = if has_unit { @unit() } else { none }
+  if unit?.text == "in" { @check_for_feet_and_inches() }
+  :number(amount, unit)
 }
 
 fn Parser.is_at_station(self) -> Bool {
