@@ -108,3 +108,33 @@ test "no other minus is taken for that dash" (before: Blank, after: Blank) {
     expect printed("{left}{before.text}-{after.text}{right}") == subtracted
   }
 }
+
+const strip_refusal = "9: a strip can't be subtracted: use `except` to take stations out, or area(...) to deduct an area"
+
+test "a strip isn't subtracted, but an area is" {
+  for expression in [
+    "lane - (15+00 to 25+00 width 12 ft)",
+    "lane - ramp",
+    "lane - 100 ft2 - ramp",
+    "2 * (lane -ramp)",
+    "lane - (ramp + ramp)",
+    "lane - (ramp except bridge)",
+    "5000 ft2 - ramp",
+    "1 ton - ramp",
+    "20+00 - ramp",
+    "bridge - ramp",
+    "(lane depth 2 in of surface) - ramp",
+  ] {
+    expect printed(expression) == strip_refusal
+  }
+
+  for (expression, area) in [
+    ("lane except 15+00 to 25+00", "6,000.00"),
+    ("lane - area(ramp) - 100 ft2", "10,700.00"),
+    ("-ramp", "-1,200.00"),
+    ("lane + -ramp", "10,800.00"),
+    ("lane - ramp / 2", "11,400.00"),
+  ] {
+    expect printed("{expression} as ft2") == "{area} ft2"
+  }
+}
