@@ -411,6 +411,11 @@ fn Scope.difference(self, left: Operand, right: Operand, mark: Mark) -> Value {
       and if succeeds { result is :quantity(rest) and a.is_sum_of(rest, b) }
   }
 
+  claim if (left.value, right.value) is (:strip(_), :quantity(b)) and @quantity_of(left) returns a {
+    succeeds == (b.dimension == quantity.area)
+      and if succeeds { result is :quantity(rest) and a.is_sum_of(rest, b) }
+  }
+
   match (left.value, right.value) {
     (:place(to), :place(from)) => :quantity(@distance(to - from))
     (:place(from), _) => :place(@moved(from, length_of(right).negated(), mark))
@@ -458,6 +463,11 @@ fn Scope.apply(
 
   claim if operator is :plus and (left.value, right.value) is (:range(one), :range(other)) {
     fails == any tick: Int { covers(one.spans, tick) and covers(other.spans, tick) }
+  }
+
+  // Nothing that lies along the road is deducted, since the left side may never have had that road.
+  claim if succeeds and operator is :minus {
+    right.value is :quantity(_) | :material(_) | :place(_)
   }
 
   claim if succeeds
