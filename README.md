@@ -120,7 +120,7 @@ any other station. Printed stations keep all their qualifiers.
 | `11+00 + 150 ft`, `16+00 - 150 ft` | The station that far along the road |
 | `10+00 to 20+00` | A range. In `*` and `/` it stands for its length. |
 | `RANGE + RANGE` | Both ranges. It's refused if they overlap. |
-| `RANGE width 12 ft` | A strip. In arithmetic it stands for its area. |
+| `RANGE width 12 ft` | A strip. In arithmetic it stands for its area, but it can't be subtracted. |
 | `RANGE width 0 ft to 12 ft` | A strip that tapers evenly along an unbroken range |
 | `STRIP + STRIP` | Both strips. They may lie side by side, so their areas are simply added. |
 | `STRIP depth 2 in of surface` | A layer of a material |
@@ -193,6 +193,10 @@ on both sides, so `12 ft-6 in`, `12 ft -6 in` and `12 ft- 6 in` are refused. Wri
 for twelve and a half feet, or `12 ft - 6 in` to subtract. Any other minus, as in `12 ft-2 ft`, needs
 no spaces.
 
+**Subtracting a strip.** The right side of a `-` can't be a strip, wherever it lies and whatever is on
+the left. Write `lane except 15+00 to 25+00` to take stations out, or `lane - area(island)` to deduct
+an area. `lane - 100 ft2` and a leading minus, as in `-island`, are accepted.
+
 ## What's proved, and what's tested
 Each rule below is proved, for every input, of the code that does that one job. The steps between
 those jobs are only tested: reading a line, handing each part of it to the right job with the right
@@ -226,6 +230,8 @@ ends, or that it can't crash or run out of memory.
   should, in the taper's own shape, and the area is exactly that of what's kept.
 - `X within R` and `X except R` add up to exactly X, and `A + B` is exactly A plus B. That holds for
   the lengths of ranges and the areas of strips, however many parts they have.
+- A subtraction whose right side is a range, a strip or layers is refused. A strip less an area is
+  accepted, and is exactly the area that's left.
 
 **Layers and schedules** (src/layers.stet, src/schedule.stet, src/evaluate.stet)
 - A layer has its strip's widths, the material that it was given, and a depth that runs from the
@@ -264,7 +270,7 @@ ends, or that it can't crash or run out of memory.
 **Only tested:**
 - Reading the file: its lines, numbers, stations and syntax, and so which lines count as mistakes.
 - Taking an expression apart: which job each operator and function goes to, and with which values.
-  So too looking up a name, a leading minus, and subtracting where one side is a strip.
+  So too looking up a name, and a leading minus.
 - Which ends of ranges are read onward, and that each is read from its own range's start.
 - That `length`, `area`, `volume`, `weight`, `start` and `end` return what their names say.
 - That each `material` line makes a different material, with the density that's written.

@@ -417,6 +417,10 @@ fn Scope.difference(self, left: Operand, right: Operand, mark: Mark) -> Value {
   }
 
   match (left.value, right.value) {
+    // This could be meant to take out the strip's stations, or to deduct all of its area.
+    (_, :strip(_)) => fail right.mark.mistake(
+      "a strip can't be subtracted: use `except` to take stations out, or area(...) to deduct an area"
+    )
     (:place(to), :place(from)) => :quantity(@distance(to - from))
     (:place(from), _) => :place(@moved(from, length_of(right).negated(), mark))
     else => :quantity(@term_of(left).plus(@term_of(right).negated()))
