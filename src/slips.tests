@@ -138,3 +138,29 @@ test "a strip isn't subtracted, but an area is" {
     expect printed("{expression} as ft2") == "{area} ft2"
   }
 }
+
+fn sum_refusal(operator: Str) -> Text {
+  "9: a sum before `{operator}` could be read two ways: add parentheses"
+}
+
+test "a cut after a sum doesn't cut all of it" {
+  expect printed("lane + ramp except bridge") == sum_refusal("except")
+  expect printed("a + b within bridge") == sum_refusal("within")
+
+  (under, over) = ("(lane depth 3 in of binder)", "(lane depth 2 in of surface)")
+  expect printed("weight({under} + {over} of surface)") == sum_refusal("of")
+
+  for (expression, area) in [
+    ("lane + (ramp except bridge)", "12,000.00"),
+    ("(lane + ramp) except bridge", "10,800.00"),
+    ("10+00 to 20+00 width 12 ft + 2 ft except bridge", "12,600.00"),
+    ("a + b width 12 ft except bridge", "6,000.00"),
+    ("10+00 to 19+00 + 100 ft except bridge width 12 ft", "10,800.00"),
+  ] {
+    expect printed("{expression} as ft2") == "{area} ft2"
+  }
+
+  expect with_job("let both = lane + ramp\nprint both except bridge as ft2")
+    .ends_with("10,800.00 ft2")
+  expect printed("lane depth 1 in + 1 in of surface") == ": surface 145.00 ton 10+00 to 20+00"
+}
