@@ -164,3 +164,63 @@ test "a cut after a sum doesn't cut all of it" {
     .ends_with("10,800.00 ft2")
   expect printed("lane depth 1 in + 1 in of surface") == ": surface 145.00 ton 10+00 to 20+00"
 }
+
+// What can be both added and cut, and a step that leads on from each to the next.
+table Kind | measure: Str | onward: Str                   | next: Kind {
+  ranges   | "length"     | "width 10 ft + 2 ft"          | :strips
+  strips   | "area"       | "depth 1 in + 1 in of binder" | :layers
+  layers   | "weight"     | "of binder"                   | :layers
+}
+
+fn Kind.terms(self) -> List<Text> {
+  match self {
+    :ranges => ["a", "(19+00 to 21+00)", "b"]
+    :strips => ["(b width 4 ft)", "lane", "ramp"]
+    :layers => ["lane", "ramp", "a width 4 ft"].map(strip => "({strip} depth 2 in of binder)")
+  }
+}
+
+type Move = within | except | onward
+type Moves = List<Move> where 1 <= it.size <= 4
+type TermCount = Int where 1 <= it <= 3
+
+test "a line gives what its steps do when each is named, unless it cuts a bare sum" (
+  first_kind: Kind,
+  count: TermCount,
+  enclosed: TermCount,
+  moves: Moves,
+) {
+  // Parentheses go around the first few terms, which may be all of them.
+  terms = first_kind.terms()
+  inside = min(enclosed, count)
+  var value = if inside == 1 { "{terms[0]}" } else { "({terms[..inside].join(" + ")})" }
+  for term in terms[inside..count] { value.add(" + {term}") }
+
+  var named = "let v0 = {value}", kind = first_kind, refusal: Text? = none
+  for at, move in moves {
+    step = match move {
+      :within => "within 11+00 to 19+00 + 50 ft"
+      :except => "except bridge"
+      :onward => kind.onward
+    }
+
+    (operator, _) = step.cut(' ')
+    if at == 0 and inside < count and operator is "within" | "except" | "of" {
+      refusal = sum_refusal(operator)
+    }
+
+    value.add(" {step}")
+    named.add("\nlet v{at + 1} = v{at} {step}")
+    if move is :onward { kind = kind.next }
+  }
+
+  for line in [
+    "print \"\" ?",
+    "print \"\" 2 * {kind.measure}(?)",
+    "print \"\" (?) except 11+00 to 11+50 every 300 ft",
+    "let unused = ?",
+  ] {
+    stepwise = with_job("{named}\n{line.replace("?", "v{moves.size}")}")
+    expect with_job(line.replace("?", value)) == (refusal else stepwise)
+  }
+}
