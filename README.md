@@ -197,6 +197,12 @@ no spaces.
 the left. Write `lane except 15+00 to 25+00` to take stations out, or `lane - area(island)` to deduct
 an area. `lane - 100 ft2` and a leading minus, as in `-island`, are accepted.
 
+**A cut after a sum.** The value on the left of a `within`, an `except`, or an `of` that picks a
+material can't be a sum, unless that's in parentheses or named. So `lane + ramp except bridge` is
+refused, as `a except b + c` is. Write `lane + (ramp except bridge)` to cut only the ramp, or
+`(lane + ramp) except bridge` to cut both. A sum that's only a part of that value is accepted, as in
+`a + b width 12 ft except bridge` and `lane depth 1 in + 1 in of surface`.
+
 ## What's proved, and what's tested
 Each rule below is proved, for every input, of the code that does that one job. The steps between
 those jobs are only tested: reading a line, handing each part of it to the right job with the right

@@ -219,7 +219,7 @@ test "a strip has an area, and a taper follows real distance" {
     ("{taper} as ft2", "3,600.00 ft2"),
     ("{taper} within 10+00 to 12+00 as ft2", "400.00 ft2"),
     ("{taper} except 10+00 to 15+00 as ft2", "3,200.00 ft2"),
-    ("({taper}) + (10+00 to 11+00 width 4 ft) within 10+00 to 12+00 as ft2", "800.00 ft2"),
+    ("(({taper}) + (10+00 to 11+00 width 4 ft)) within 10+00 to 12+00 as ft2", "800.00 ft2"),
     ("({taper}) - 100 yd2", "300.00 yd2"),
     ("area({taper}) / length(10+00 to 19+00)", "6.00 ft"),
     ("({taper}) * 2 in * 145 lb/ft3", "43.50 ton"),

@@ -275,6 +275,15 @@ fn Parser.expression(edit self, level: Int = 0) -> Expression {
     operator =
       Operator.all.first_where(one => one.level == level and one.text == @peek().text) else break
     @insist_on(operator.text)
+
+    // In `lane + ramp except bridge`, the cut could be meant for both or for the ramp alone. After
+    // the first step, the sum is only a part of what's on the left.
+    if operator is :within | :except | :of and steps.is_empty() and first.is_bare_sum() {
+      fail first.mark.mistake(
+        "a sum before `{operator.text}` could be read two ways: add parentheses"
+      )
+    }
+
     operand = @expression(level + 1)
 
     // In `main except bridge + ramp`, the ramp could be meant to be added or to be left out.

@@ -24,9 +24,11 @@ test "operators group as in arithmetic" {
   expect reading("let x = (a + b) * round_up(c, 5 ton)") == "((a + b) * round_up[c, 5ton])"
 }
 
-test "width and cuts bind most loosely, and a sum after a cut needs parentheses" {
-  expect reading("let x = a + b except c to d + e width f to g")
+test "width and cuts bind most loosely, and a sum beside a cut needs parentheses" {
+  expect reading("let x = (a + b) except c to d + e width f to g")
     == "((a + b) except (c to (d + e)) width (f to g))"
+  expect reading("let x = a + b except c to d + e width f to g")
+    == "a sum before `except` could be read two ways: add parentheses"
   expect reading("let x = a except (b + c)") == "(a except (b + c))"
   expect reading("let x = a except b + c")
     == "a sum after `except` could be read two ways: add parentheses"
