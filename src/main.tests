@@ -49,6 +49,22 @@ test "a repeated station is shown with the ways to write it" with scenarios {
   })
 }
 
+test "a break that's entered twice is shown with both of its lines" with scenarios {
+  with_tool(() => {
+    expected = """
+      <stdin>:4:1: error: break mill2 has the same stations as break mill: enter each break once
+          4 | break mill2: 30+00 back = 28+00 ahead
+            | ^^^^^^^^^^^^^^^^^^^^^^^^^^^^^^^^^^^^^
+      <stdin>:3:1: note: break mill jumps back from 30+00 to 28+00
+          3 | break mill: 30+00 back = 28+00 ahead
+            | ^^^^^^^^^^^^^^^^^^^^^^^^^^^^^^^^^^^^
+      """
+    lines = "break mill2: 30+00 back = 28+00 ahead\nprint 10+00 to 50+00"
+    expect run_command("-", input: "{route}\n{lines}")
+      == CommandResult { exit_code: 1, stderr: "{expected}\n" }
+  })
+}
+
 test "a range that runs backward is marked as a whole, and nothing is printed" with scenarios {
   with_tool(() => {
     expected = """

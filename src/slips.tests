@@ -224,3 +224,14 @@ test "a line gives what its steps do when each is named, unless it cuts a bare s
     expect with_job(line.replace("?", value)) == (refusal else stepwise)
   }
 }
+
+test "a break that's entered twice doesn't add its length twice" {
+  mill = "30+00 back = 28+00 ahead"
+  route = "print \"\" length(10+00 to 50+00)"
+  expect with_job("break mill: {mill}\n{route}") == "4,200.00 ft"
+  expect with_job("break mill: {mill}\nbreak mill2: 30+00.00 back = 28+00 ahead\n{route}")
+    == "10: break mill2 has the same stations as break mill: enter each break once"
+
+  sharing = "break yard: 30+00 back = 29+00 ahead\nbreak farm: 31+00 back = 29+00 ahead"
+  expect with_job("break mill: {mill}\n{sharing}\n{route}") == "4,500.00 ft"
+}
