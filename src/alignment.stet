@@ -19,6 +19,13 @@ pub type Alignment {
       and stretch.last == last_station(@declared, @breaks, i)
   }
   claim indexes_names(@break_indexes, @breaks)
+  // No break is counted twice: no two joints between stretches have the same pair of stations.
+  claim every j in 1..@road.stretches.size {
+    every i in 1..j {
+      @road.stretches[i - 1].last != @road.stretches[j - 1].last
+        or @road.stretches[i].first != @road.stretches[j].first
+    }
+  }
 
 // Once this many breaks have been passed, the numbering runs from first_station to last_station.
 spec fn first_station(declared: RoadLine, breaks: [BreakLine], passed: Int) -> Int {
@@ -48,7 +55,11 @@ spec fn is_a_road(declared: RoadLine, breaks: [BreakLine]) -> Bool {
       jump.back.notation.digits == digits
         and jump.ahead.notation.digits == digits
         and jump.back.station != jump.ahead.station
-        and every earlier in 0..i { breaks[earlier].name.text != jump.name.text }
+        and every earlier in breaks[..i] {
+          earlier.name.text != jump.name.text
+            and (earlier.back.station != jump.back.station
+              or earlier.ahead.station != jump.ahead.station)
+        }
     })
     and (every i in 0..=breaks.size {
       first_station(declared, breaks, i) < last_station(declared, breaks, i)

@@ -96,3 +96,27 @@ test "a road that makes no sense is refused" {
     expect outcome("{route}\n{line}", "11+00").starts_with(start)
   }
 }
+
+type Choice = Int where 0 <= it <= 2
+
+test "the first break to repeat both stations of any earlier one is refused with that one's line" (
+  jumps: List<(Choice, Choice)>,
+) {
+  var header = "road 10+00 to 50+00 in ft", length = 4_000, refusal: Text? = none
+  for at, (back, ahead) in jumps {
+    header.add("\nbreak b{at}: {30 + back}+00 back = {27 + ahead}+00 ahead")
+    length += 100 * (3 + back - ahead)
+    if refusal is none and jumps[..at].find((back, ahead)) is some(earlier) {
+      refusal = "{at + 2}: break b{at} has the same stations as break b{earlier}: enter each break once [{earlier + 2}]"
+    }
+  }
+
+  expect outcome(header, "50+00") == (refusal else "{length}")
+}
+
+test "both lines of a repeated break are shown, even if it jumps forward or repeats its name too" {
+  expect outcome("{route}\nbreak again: 12+00 back = 15+00 ahead", "11+00")
+    == "4: break again has the same stations as break creek: enter each break once [2]"
+  expect outcome("{route}\nbreak mill: 30+00 back = 28+00 ahead", "11+00")
+    == "4: break mill has the same stations as break mill: enter each break once [3]"
+}
