@@ -203,6 +203,9 @@ refused, as `a except b + c` is. Write `lane + (ramp except bridge)` to cut only
 `(lane + ramp) except bridge` to cut both. A sum that's only a part of that value is accepted, as in
 `a + b width 12 ft except bridge` and `lane depth 1 in + 1 in of surface`.
 
+**A break entered twice.** A break is refused if its back and ahead stations both equal those of any
+earlier break, and you're shown both lines. Breaks may share one station.
+
 ## What's proved, and what's tested
 Each rule below is proved, for every input, of the code that does that one job. The steps between
 those jobs are only tested: reading a line, handing each part of it to the right job with the right
@@ -212,7 +215,7 @@ ends, or that it can't crash or run out of memory.
 
 **Stations** (src/alignment.stet, src/road.stet)
 - A road and its breaks are accepted just if they keep the rules, and the road's stretches are then
-  the ones that those lines declare.
+  the ones that those lines declare. No two breaks of an accepted road have the same pair of stations.
 - A station in the road's notation is accepted just if exactly one place has its number and fits its
   qualifiers. Its distance from the road's start is then the difference in the numbering, less the
   jumps on the way.
@@ -287,7 +290,8 @@ ends, or that it can't crash or run out of memory.
 - The size of every unit that's written in a value or printed in a row, even `ft` and `m`. So too
   the amount of a quantity such as `12 ft`, and the choice of the usual unit.
 - Printing: the rounded digits, the stations and their qualifiers, and that the table has every row.
-- The words of each mistake, the breaks cited for a repeated station, and showing them all.
+- The words of each mistake, the breaks cited for a repeated station or a repeated break, and showing
+  them all.
 - That a good file is accepted as a whole.
 
 Whole runs are also compared with two models that share no code with the program. One walks

@@ -47,6 +47,13 @@ spec fn indexes_names(indexes: Map<Text, Size>, breaks: [BreakLine]) -> Bool {
     and every name, i in indexes { i < breaks.size and breaks[i].name.text == name }
 }
 
+spec fn indexes_stations(indexes: Map<(Station, Station), Size>, breaks: [BreakLine]) -> Bool {
+  (every i, jump in breaks { indexes.get((jump.back.station, jump.ahead.station)) == i })
+    and every stations, i in indexes {
+      i < breaks.size and (breaks[i].back.station, breaks[i].ahead.station) == stations
+    }
+}
+
 // Whether a road line and its break lines keep all the rules for them.
 spec fn is_a_road(declared: RoadLine, breaks: [BreakLine]) -> Bool {
   digits = declared.first.notation.digits
@@ -98,6 +105,7 @@ pub fn Alignment.new(declared: RoadLine, breaks: [BreakLine]) -> Alignment {
 
   check_notation(declared.last, declared)
   var built = Road.new(), break_indexes = Map<Text, Size>(), first = declared.first
+  var indexes_by_stations = Map<(Station, Station), Size>()
   for index, jump in breaks {
     invariant built.stretches.size == index, first.station == first_station(declared, breaks, index)
     invariant every i, stretch in built.stretches {
@@ -107,10 +115,25 @@ pub fn Alignment.new(declared: RoadLine, breaks: [BreakLine]) -> Alignment {
 
     invariant built.length == distance(declared, breaks[..index], first.station)
     invariant indexes_names(break_indexes, breaks[..index])
+    invariant indexes_stations(indexes_by_stations, breaks[..index])
+    invariant every passed in breaks[..index] {
+      passed.back.notation.digits == declared.first.notation.digits
+        and passed.ahead.notation.digits == declared.first.notation.digits
+        and passed.back.station != passed.ahead.station
+    }
 
     proof if is_a_road(declared, breaks) { the_end_is_furthest(declared, breaks, index) }
     check_notation(jump.back, declared)
     check_notation(jump.ahead, declared)
+    stations = (jump.back.station, jump.ahead.station)
+    if indexes_by_stations.get(stations) is some(earlier) {
+      fail Mistake {
+        mark: jump.mark,
+        message: "break {jump.name.text} has the same stations as break {breaks[earlier].name.text}: enter each break once",
+        notes: [break_note(breaks[earlier])],
+      }
+    }
+
     if break_indexes.get(jump.name.text) is some(earlier) {
       line_number = breaks[earlier].mark.line_number()
       fail jump.name.mark.mistake("line {line_number} already has a break named {jump.name.text}")
@@ -122,6 +145,7 @@ pub fn Alignment.new(declared: RoadLine, breaks: [BreakLine]) -> Alignment {
 
     extend(edit built, first, jump.back)
     break_indexes[jump.name.text] = index
+    indexes_by_stations[stations] = index
     first = jump.ahead
   }
 

@@ -45,9 +45,17 @@ fn Job.new(style: Style, aheads: [Small; 3]) -> Job {
     here = Stake { ..here, number: here.number + 1, place }
     stakes.push(here)
     if place % 3 == 0 and aheads.get(place / 3 - 1) is some(ahead) and ahead != here.number {
-      file.push(
-        "break b{here.breaks_passed}: {style.written(here.number)} back = {style.written(ahead)} ahead"
-      )
+      equation = "{style.written(here.number)} back = {style.written(ahead)} ahead"
+      line = "break b{here.breaks_passed}: {equation}"
+
+      // A break can't have both stations of an earlier one, so the numbering carries on instead.
+      if file.any(earlier => earlier.ends_with(": {equation}")) {
+        road = "road {style.written(2)} to {style.written(99)} in {style.unit}"
+        expect report.run(file + [line, road]) fails _
+        continue
+      }
+
+      file.push(line)
       here = Stake { number: ahead, place, breaks_passed: here.breaks_passed + 1 }
       stakes.push(here)
     }

@@ -20,7 +20,15 @@ fn survey(legs: [Leg]) -> Survey {
     walk(edit stakes, leg.feet + 1)
     here = stakes[stakes.size - 1]
     if leg.ahead == here.station { continue }
-    file.push("break b{jumps.size}: {written(here.station)} back = {written(leg.ahead)} ahead")
+    line = "break b{jumps.size}: {written(here.station)} back = {written(leg.ahead)} ahead"
+
+    // A break can't have both stations of an earlier one, so the numbering carries on instead.
+    if jumps.has((here.station, leg.ahead)) {
+      expect report.run(file + [line, "road 0+02 to 0+99 in ft"]) fails _
+      continue
+    }
+
+    file.push(line)
     jumps.push((here.station, leg.ahead))
     stakes.push(Stake { ..here, station: leg.ahead, breaks_passed: jumps.size })
   }
