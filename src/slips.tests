@@ -235,3 +235,16 @@ test "a break that's entered twice doesn't add its length twice" {
   sharing = "break yard: 30+00 back = 29+00 ahead\nbreak farm: 31+00 back = 29+00 ahead"
   expect with_job("break mill: {mill}\n{sharing}\n{route}") == "4,500.00 ft"
 }
+
+const pounds_refusal = "9: this `#` could be read two ways: write `lb` for pounds, or put a space on each side of the `#` to begin a comment"
+
+test "a `#` for pounds doesn't hide the rest of its line" {
+  for rate in ["110#", "110#/yd2", "110 #/yd2"] {
+    expect printed("lane * {rate}") == pounds_refusal
+  }
+
+  expect printed("lane * 110 lb/yd2") == "73.33 ton"
+  expect printed("110 # a note") == "110.00"
+  expect with_job("print \"At 110#/yd2\" lane * 110 lb/yd2 # was 110#/yd2")
+    == "At 110#/yd2 73.33 ton"
+}
