@@ -248,3 +248,43 @@ test "a `#` for pounds doesn't hide the rest of its line" {
   expect with_job("print \"At 110#/yd2\" lane * 110 lb/yd2 # was 110#/yd2")
     == "At 110#/yd2 73.33 ton"
 }
+
+// Each way that a line can end, and whether that's with a number.
+const endings: List<(Text, Bool)> = [
+  ("print lane * 110", true),
+  ("print lane * 0.5", true),
+  ("print round_up(7, 2) - -1", true),
+  ("print lane places 0", true),
+  ("let unused = 110", true),
+  ("material mix: binder * 1", true),
+  ("print 10+00 to 20+00", false),
+  ("print 10+00.5", false),
+  ("print 12 ft", false),
+  ("print lane as yd2", false),
+  ("print 5%", false),
+  ("print (110)", false),
+  ("let v2 = 1\nprint v2", false),
+  ("print \"110#/yd2\" lane", false),
+  ("break mill: 30+00 back = 28+00 ahead", false),
+  ("print 110 # not 110", false),
+  ("", false),
+]
+
+test "a `#` begins a comment that changes nothing, unless it could mean pounds" (
+  before: Blank,
+  after: Blank,
+  picks: List<u8>,
+) {
+  words = ["/", "yd2", " ", "#", "110", "\"", "* 2"]
+  remark = "{after.text}{picks.map(pick => words[Int(pick) % words.size]).join("")}"
+  could_be_pounds = before is :nothing or remark.starts_with("/")
+  for (line, ends_with_number) in endings {
+    plain = with_job(line)
+    expect not plain.starts_with("9: ")
+    expect with_job("{line}{before.text}#{remark}")
+      == if ends_with_number and could_be_pounds { pounds_refusal } else { plain }
+
+    // The way that the message gives to begin a comment always works.
+    expect with_job("{line} # {remark}") == plain
+  }
+}
