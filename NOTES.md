@@ -59,6 +59,7 @@ SPEC.md forbid. So the line is still refused until the end has a qualifier.
 - Subtracting a strip is a mistake in the line's value. Arithmetic on a strip gives a plain area, so
   `lane - ramp / 2` and `lane + -ramp` deduct it wherever the ramp lies.
 - A cut after a bare sum is a mistake in the line's syntax, even if both readings give one quantity.
+- A `#` for pounds is a mistake in the line's syntax. Any number counts, even that of `places 0#`.
 - `area * n/4 in` divides by 4 in. The row's unit shows that it isn't a volume.
 - A road in feet refuses `t`, and one in meters refuses `ton` and `gal`: alone, anywhere in a
   divided unit, or after `as`. Each is a mistake in the line's value, whose message says what to

@@ -80,7 +80,8 @@ It prints:
     Surface order      1,145  ton
 
 ## The language
-Each statement is one line, and `#` begins a comment.
+Each statement is one line, and `#` begins a comment, unless it could mean pounds (see
+[Slips that are refused](#slips-that-are-refused)).
 
 | Statement | Meaning |
 |-|-|
@@ -205,6 +206,11 @@ refused, as `a except b + c` is. Write `lane + (ramp except bridge)` to cut only
 
 **A break entered twice.** A break is refused if its back and ahead stations both equal those of any
 earlier break, and you're shown both lines. Breaks may share one station.
+
+**Pounds written as `#`.** A `#` that comes next after a number is refused if it touches that number
+or has a `/` straight after it, as in `110#`, `110#/yd2` and `110 #/yd2`. Write `lb` for pounds, or
+put a space on each side to begin a comment, as in `110 # a note`. After a station, a unit or a name,
+a `#` always begins a comment. Inside a label or a comment, it's just text.
 
 ## What's proved, and what's tested
 Each rule below is proved, for every input, of the code that does that one job. The steps between
