@@ -112,6 +112,69 @@ test "what could be read two ways is shown with its line, among the other mistak
   })
 }
 
+test "what's close to a slip, but can only be read one way, prints its report" with scenarios {
+  with_tool(() => {
+    job = """
+      road 10+00 to 50+00 in ft
+      let lane = 10+00 to 20+00 width 12 ft
+      material surface: 145 lb/ft3
+      let ramp = 15+00 to 16+00 width 12 ft
+      let bridge = 15+00 to 16+00
+      let both = lane + ramp
+      let a = 10+00 to 12+00
+      let b = 14+00 to 18+00
+      print "Wider" 10+00 to 20+00 width (12 ft + 6 in) as ft2
+      print "Narrower" 10+00 to 20+00 width 12 ft - 6 in as ft2
+      print "Feet" 12 ft-2 ft
+      print "Deducted" lane - area(ramp) - 100 ft2 as ft2
+      print "Credit" -ramp as ft2
+      print "Cut the ramp" lane + (ramp except bridge) as ft2
+      print "Cut both" (lane + ramp) except bridge as ft2
+      print "Named" both except bridge as ft2
+      print "Summed width" 10+00 to 20+00 width 12 ft + 2 ft except bridge as ft2
+      print "Summed ranges" a + b width 12 ft except bridge as ft2
+      print "Two lifts" lane depth 1 in + 1 in of surface
+      """
+    expected = """
+      Wider               12,500.00  ft2
+      Narrower            11,500.00  ft2
+      Feet                    10.00  ft
+      Deducted            10,700.00  ft2
+      Credit              -1,200.00  ft2
+      Cut the ramp        12,000.00  ft2
+      Cut both            10,800.00  ft2
+      Named               10,800.00  ft2
+      Summed width        12,600.00  ft2
+      Summed ranges        6,000.00  ft2
+      Two lifts: surface     145.00  ton  10+00 to 20+00
+      """
+    expect run_command("-", input: job) == CommandResult { stdout: "{expected}\n" }
+  })
+}
+
+test "breaks may share one station, and a `#` that can't mean pounds is a comment or text"
+    with scenarios {
+  with_tool(() => {
+    job = """
+      road 10+00 to 50+00 in ft
+      break mill: 30+00 back = 28+00 ahead
+      break yard: 30+00 back = 29+00 ahead
+      break farm: 31+00 back = 29+00 ahead#/sheet 4
+      #/// Quantities
+      let route = 10+00 to 50+00# the whole job
+      let lanes = 2 # both ways
+      let wide = 12 ft# each
+      print "Route" route
+      print "Mix at 110#/yd2" route * lanes * wide * 110 lb/yd2 # was 110#/yd2
+      """
+    expected = """
+      Route            4,500.00  ft   10+00 to 50+00
+      Mix at 110#/yd2    660.00  ton
+      """
+    expect run_command("-", input: job) == CommandResult { stdout: "{expected}\n" }
+  })
+}
+
 test "a file that can't be read, or a wrong command line, exits with 2" with scenarios {
   with_tool(() => {
     write_file("binary", [0xff, 0xfe])
@@ -179,6 +242,10 @@ test "one mistake of any kind, anywhere in a good file, leaves nothing to order 
       "let unused = 10+00 to 11+00 width 1 ft depth 2 in",
       "print 10+00 to 11+00 every 0.001 ft",
       "break pond: 40+00 back = 40+00 ahead",
+      "let unused = 12 ft-6 in",
+      "let unused = 100 yd2 - (10+00 to 11+00 width 1 ft)",
+      "let unused = (10+00 to 11+00) + (40+00 to 41+00) except 10+00 to 11+00",
+      "let unused = 110#/yd2",
     ] {
       for at in [0, 8, good.size] {
         run = run_command("-", input: (good[..at] + [copy mistake] + good[at..]).join("\n"))
