@@ -1,17 +1,12 @@
 # Notes
 
-## Open question
-Should a range's end be the nearer place when its number comes up twice on the way from the start?
-With `break mill: 30+00 back = 28+00 ahead`, `27+00 to 29+00` could be 200 ft or 400 ft. "The place
-that I come to by driving on" could mean the first, but that would be a guess, which rule 4 and
-SPEC.md forbid. So the line is still refused until the end has a qualifier.
-
 ## Rules that must always hold
 1. A length is the real distance along the road, whatever the numbering does on the way.
 2. Splitting a range or a taper, at a break or anywhere else, never changes its total.
 3. A station in a gap is never accepted, and I'm shown my line and the break responsible.
 4. A station that occurs twice is never guessed at. I have to say which stretch I mean, by a
-   qualifier or, for a range's end, by a start that leaves only one of its places to come to.
+   qualifier or, for a range's end, by a start that leaves only one of its places to come to. An
+   end is never taken to be the nearer of two places.
 5. No piece of road is lost or counted twice when I combine ranges.
 6. Units are never mixed up, and no quantity is rounded until it's printed or I ask for it. Only a
    station that I move, or where a schedule cuts the road, is, to a millionth of a foot or meter.
