@@ -19,11 +19,11 @@ pub type Alignment {
       and stretch.last == last_station(@declared, @breaks, i)
   }
   claim indexes_names(@break_indexes, @breaks)
-  // No break is counted twice: no two joints between stretches have the same pair of stations.
-  claim every j in 1..@road.stretches.size {
-    every i in 1..j {
-      @road.stretches[i - 1].last != @road.stretches[j - 1].last
-        or @road.stretches[i].first != @road.stretches[j].first
+  // No break is counted twice.
+  claim every j, later in @breaks {
+    every i in 0..j {
+      @breaks[i].back.station != later.back.station
+        or @breaks[i].ahead.station != later.ahead.station
     }
   }
 
