@@ -205,7 +205,6 @@ proof fn by_pieces_or_ticks(whole: Layers, pieces: [Range], amounts: [Ratio], sc
     by_pieces_or_ticks(whole, earlier, amounts[..amounts.size - 1], scale)
     if whole.within(last) returns part {
       spec earlier_top = range_list(0, max_ticks).sum(tick => whole.filled_in(earlier, tick, scale))
-      prove amounts[amounts.size - 1].equals(part.all_filled(scale), scale.bottom)
       prove every tick: Int {
         whole.filled_in(pieces, tick, scale)
           == whole.filled_in(earlier, tick, scale) + part.filled(tick, scale)
