@@ -189,10 +189,10 @@ a schedule.
 ## Slips that are refused
 Each of these could give the wrong quantity, so it's a mistake wherever it stands in a line.
 
-**Feet and inches with a dash.** A minus between a number in `ft` and a number in `in` needs a space
-on both sides, so `12 ft-6 in`, `12 ft -6 in` and `12 ft- 6 in` are refused. Write `(12 ft + 6 in)`
-for twelve and a half feet, or `12 ft - 6 in` to subtract. Any other minus, as in `12 ft-2 ft`, needs
-no spaces.
+**Feet and inches with a dash.** A minus with a number in `ft` before it and a number in `in` after
+it needs a space on both sides, so `12 ft-6 in`, `12 ft -6 in` and `12 ft- 6 in` are refused. Write
+`(12 ft + 6 in)` for twelve and a half feet, or `12 ft - 6 in` to subtract. Any other minus, as in
+`12 ft-2 ft` or `18 in-1 ft`, needs no spaces.
 
 **Subtracting a strip.** The right side of a `-` can't be a strip, wherever it lies and whatever is on
 the left. Write `lane except 15+00 to 25+00` to take stations out, or `lane - area(island)` to deduct
@@ -284,6 +284,7 @@ ends, or that it can't crash or run out of memory.
 
 **Only tested:**
 - Reading the file: its lines, numbers, stations and syntax, and so which lines count as mistakes.
+  That includes refusing a dash between feet and inches, a cut after a sum and a `#` for pounds.
 - Taking an expression apart: which job each operator and function goes to, and with which values.
   So too looking up a name, and a leading minus.
 - Which ends of ranges are read onward, and that each is read from its own range's start.
