@@ -2,28 +2,21 @@
 
 ## Rules that must always hold
 1. A length is the real distance along the road, whatever the numbering does on the way.
-2. Splitting a range or a taper, at a break or anywhere else, never changes its total.
+2. Nothing is lost or counted twice. However I split, cut, join or schedule ranges, tapers or layers,
+   at a break or anywhere else, the parts add up to exactly the whole before rounding, and no
+   material is counted under another.
 3. A station in a gap is never accepted, and I'm shown my line and the break responsible.
 4. A station that occurs twice is never guessed at. I have to say which stretch I mean, by a
-   qualifier or, for a range's end, by a start that leaves only one of its places to come to. An
-   end is never taken to be the nearer of two places.
-5. No piece of road is lost or counted twice when I combine ranges.
-6. Units are never mixed up, and no quantity is rounded until it's printed or I ask for it. Only a
-   station that I move, or where a schedule cuts the road, is, to a millionth of a foot or meter.
-7. A file with a mistake in it gives me no quantities to order from.
-8. A unit that could mean two sizes on my kind of road never gives me a quantity.
-9. However I cut, join or schedule layers, each material's parts add up to exactly its whole before
-   rounding, and none of it is counted under another material.
-10. A file that was accepted before there were layers prints exactly the same report, even if it
-    uses `material`, `depth`, `of`, `every`, `volume` or `weight` as a name. Rule 13 overrides this.
-11. A range that's accepted in the shorter form gives exactly the quantities and stations that it
-    gives with its end written in full.
-12. A file that was accepted before there was a shorter form prints exactly the same report.
-    Rule 13 overrides this too.
-13. A line with one of README.md's "Slips that are refused" never gives me a quantity, wherever in
-    the line the slip is.
-14. Every other file that was accepted before those were refused prints exactly the same report, and
-    as quickly.
+   qualifier or, for a range's end, by a start that leaves only one of its places to come to. Both
+   ways give exactly the same quantities and stations. An end is never taken to be the nearer of two
+   places.
+5. Units are never mixed up, and one that could mean two sizes on my kind of road never gives me a
+   quantity.
+6. No quantity is rounded until it's printed or I ask for it. Only a station that I move, or where a
+   schedule cuts the road, is, to a millionth of a foot or meter.
+7. A file with a mistake in it gives me no quantities to order from. Each slip that README.md lists
+   is such a mistake, wherever in the line it is.
+8. I can use `material`, `depth`, `of`, `every`, `volume` and `weight` as names.
 
 ## Other rules
 - The road and its breaks apply to the whole file, wherever they stand in it.
