@@ -1,7 +1,8 @@
+import ./helpers { route }
 import ./road { ticks_per_unit }
 
 // Returns the station's distance from the start, or else the mistake and the lines that it cites.
-fn outcome(header: Str, station: Str) -> Text {
+fn located(header: Str, station: Str) -> Text {
   program = syntax.parse(source.split_lines("{header}\nlet x = {station}"))
   declared = program.road else panic("each header has a road")
   :define(_, value) = program.statements[0] else panic("that's a definition")
@@ -13,75 +14,69 @@ fn outcome(header: Str, station: Str) -> Text {
   "{position / ticks_per_unit}"
 }
 
-const route = """
-  road 10+00 to 50+00 in ft
-  break creek: 12+00 back = 15+00 ahead
-  break mill: 30+00 back = 28+00 ahead
-  """
-
 test "a station is measured along the road" {
-  expect outcome(route, each("12+00", "15+00", "12+00 before mill")) == "200"
-  expect outcome(route, "29+00 before mill") == "1600"
-  expect outcome(route, "29+00 after mill") == "1800"
-  expect outcome(route, "50+00") == "3900"
+  expect located(route, each("12+00", "15+00", "12+00 before mill")) == "200"
+  expect located(route, "29+00 before mill") == "1600"
+  expect located(route, "29+00 after mill") == "1800"
+  expect located(route, "50+00") == "3900"
 }
 
 test "a station in a gap is refused with its break, whatever its qualifier" {
-  expect outcome(route, each("13+50", "13+50 after creek", "13+50 before creek"))
+  expect located(route, each("13+50", "13+50 after creek", "13+50 before creek"))
     == "4: station 13+50 doesn't exist: it falls in the gap of break creek [2]"
 }
 
 test "a gap is blamed on each break that skips it, and on no other" {
   twice = "{route}\nbreak pond: 31+00 back = 35+00 ahead"
-  expect outcome(twice, "33+00")
+  expect located(twice, "33+00")
     == "5: station 33+00 doesn't exist: it falls in the gap of break pond [4]"
-  expect outcome(
+  expect located(
     "{twice}\nbreak loop: 36+00 back = 30+50 ahead\nbreak dam: 32+00 back = 34+00 ahead",
     "33+00",
   ) == "7: station 33+00 doesn't exist: it falls in the gap of break pond and of break dam [4, 6]"
 }
 
 test "a repeated station is refused until its qualifiers leave one stretch" {
-  expect outcome(route, each("29+00", "29+00 after creek"))
+  expect located(route, each("29+00", "29+00 after creek"))
     == "4: station 29+00 occurs twice: write `29+00 before mill` or `29+00 after mill` [3]"
 
   loops =
     "road 0+00 to 9+00 in ft\nbreak a: 5+00 back = 1+00 ahead\nbreak b: 4+00 back = 2+00 ahead"
-  expect outcome(loops, "3+00")
+  expect located(loops, "3+00")
     == "4: station 3+00 occurs 3 times: write `3+00 before a` or `3+00 after a before b` or `3+00 after b` [2, 3]"
-  expect outcome(loops, "3+00 after a")
+  expect located(loops, "3+00 after a")
     == "4: station 3+00 occurs twice: write `3+00 after a before b` or `3+00 after b` [3]"
-  expect outcome(loops, "3+00 after a before b") == "700"
+  expect located(loops, "3+00 after a before b") == "700"
 }
 
 test "both stations of a backward break need a qualifier" {
   station = each("30+00", "28+00")
-  expect outcome(route, station)
+  expect located(route, station)
     == "4: station {station} occurs twice: write `{station} before mill` or `{station} after mill` [3]"
-  expect outcome(route, each("30+00 before mill", "28+00 after mill")) == "1700"
+  expect located(route, each("30+00 before mill", "28+00 after mill")) == "1700"
 }
 
 test "a station that one break skips and a later one restores names one place" {
   restored =
     "road 0+00 to 9+00 in ft\nbreak a: 2+00 back = 5+00 ahead\nbreak b: 6+00 back = 3+00 ahead"
-  expect outcome(restored, "4+00") == "400"
-  expect outcome(restored, "4+00 before b")
+  expect located(restored, "4+00") == "400"
+  expect located(restored, "4+00 before b")
     == "4: station 4+00 isn't where its qualifier says. It occurs only as `4+00` [2]"
 }
 
 test "a station that's driven past, and skipped later, names one place" {
   skipped = "{route}\nbreak pond: 29+00 back = 35+00 ahead"
-  expect outcome(skipped, "29+50") == "1650"
-  expect outcome(skipped, "29+50 after mill")
+  expect located(skipped, "29+50") == "1650"
+  expect located(skipped, "29+50 after mill")
     == "5: station 29+50 isn't where its qualifier says. It occurs only as `29+50` [4]"
 }
 
 test "other stations that name no place are refused" {
-  expect outcome(route, "9+99.99") == "4: station 9+99.99 is off the road [1]"
-  expect outcome(route, "20+00 after mill")
+  expect located(route, "9+99.99") == "4: station 9+99.99 is off the road [1]"
+  expect located(route, "20+00 after mill")
     == "4: station 20+00 isn't where its qualifier says. It occurs only as `20+00` []"
-  expect outcome(route, "20+00 after pond") == "4: there's no break named pond []"
-  expect outcome(route, "2+000") == "4: this road's stations have 2 digits after the + []"
+  expect located(route, "20+00 after pond") == "4: there's no break named pond []"
+  expect located(route, "2+000") == "4: this road's stations have 2 digits after the + []"
 }
 
 test "a road that makes no sense is refused" {
@@ -93,7 +88,7 @@ test "a road that makes no sense is refused" {
     ("break b: 4+000 back = 41+00 ahead", "4: this road's stations have 2 digits"),
     ("break b: 40+00 back = -9999999+00 ahead", "1: a road is at most a billion"),
   ] {
-    expect outcome("{route}\n{line}", "11+00").starts_with(start)
+    expect located("{route}\n{line}", "11+00").starts_with(start)
   }
 }
 
@@ -111,12 +106,12 @@ test "the first break to repeat both stations of any earlier one is refused with
     }
   }
 
-  expect outcome(header, "50+00") == (refusal else "{length}")
+  expect located(header, "50+00") == (refusal else "{length}")
 }
 
 test "both lines of a repeated break are shown, even if it jumps forward or repeats its name too" {
-  expect outcome("{route}\nbreak again: 12+00 back = 15+00 ahead", "11+00")
+  expect located("{route}\nbreak again: 12+00 back = 15+00 ahead", "11+00")
     == "4: break again has the same stations as break creek: enter each break once [2]"
-  expect outcome("{route}\nbreak mill: 30+00 back = 28+00 ahead", "11+00")
+  expect located("{route}\nbreak mill: 30+00 back = 28+00 ahead", "11+00")
     == "4: break mill has the same stations as break mill: enter each break once [3]"
 }

@@ -1,11 +1,6 @@
 // These tests run the real main on a simulated machine.
 import server/scenarios { CommandResult, run_command, write_file }
-
-const route = """
-  road 10+00 to 50+00 in ft
-  break creek: 12+00 back = 15+00 ahead
-  break mill: 30+00 back = 28+00 ahead
-  """
+import ./helpers { route }
 
 fn with_tool(scene: fn()) { scenarios.run(main, autostart: false, scene) }
 

@@ -1,32 +1,12 @@
 // Runs whole files in which a range's end is read onward from its start.
-import ./report
-import ./source
+import ./helpers { outcome, printed, report_of, route }
 
-// A line that's added to either of these is line 4.
-const route = """
-  road 10+00 to 50+00 in ft
-  break creek: 12+00 back = 15+00 ahead
-  break mill: 30+00 back = 28+00 ahead
-  """
-
+// A line that's added to this is line 4.
 const loops = """
   road 0+000 to 3+000 in m
   break east: 1+200 back = 1+000 ahead
   break west: 1+300 back = 1+100 ahead
   """
-
-// Returns the report's lines, or else each mistake after its line's number.
-fn outcome(file: Str) -> List<Text> {
-  rows = report.run(source.split_lines(file)) catch e {
-    return e.found.map(one => "{one.mark.line_number()}: {one.message}")
-  }
-
-  rows.lines().map(row => "{row}")
-}
-
-fn printed(road: Str, expression: Str) -> Text {
-  outcome("{road}\nprint \"\" {expression}").join("\n").words().list().join(" ")
-}
 
 fn occurs_twice(station: Str) -> Text {
   "4: station {station} occurs twice: write `{station} before mill` or `{station} after mill`"
@@ -40,7 +20,7 @@ test "a range's end is the place that's come to by driving on from its start" {
     print "Nothing" 29+00 after mill to 29+00
     print "In full" 28+50 after mill to 29+50 after mill
     """
-  expect outcome(file) == [
+  expect report_of(file) == [
     "Patch    100.00  ft  28+50 after mill to 29+50 after mill",
     "Across   150.00  ft  29+50 before mill to 29+00 after mill",
     "Nothing    0.00  ft",
@@ -59,7 +39,7 @@ test "the shorter form works under a width or a depth, after a cut and in a sche
     print "Lane" lane except 28+50 after mill to 29+50
     print "Pulls" 29+50 before mill to 29+25 every 100 ft
     """
-  expect outcome(file) == [
+  expect report_of(file) == [
     "Flare          900.00  ft2",
     "Flare's end    500.00  ft2",
     "Lane: surface   72.50  ton  27+00 to 28+50 after mill, 29+50 after mill to 31+00",
@@ -78,7 +58,7 @@ test "the start may be a name, a moved station or a function's result" {
     print "Next" end(first) to 28+40
     print "Length" length(joint to 29+99.5)
     """
-  expect outcome(file) == [
+  expect report_of(file) == [
     "Named    75.00  ft  28+25 after mill to 29+00 after mill",
     "Moved    50.00  ft  28+50 after mill to 29+00 after mill",
     "Next     65.00  ft  29+75 before mill to 28+40 after mill",
@@ -93,7 +73,7 @@ test "only the places that the end's qualifiers allow count" {
     print "Middle" 1+050 after east to 1+150 before west
     print "Over" 1+180 before east to 1+020
     """
-  expect outcome(file) == [
+  expect report_of(file) == [
     "Last    100.00  m  1+250 before west to 1+150 after west",
     "Middle  100.00  m  1+050 after east to 1+150 after east before west",
     "Over     40.00  m  1+180 before east to 1+020 after east",
@@ -142,7 +122,7 @@ test "no other station is read onward" {
   )
   expect printed(route, expression) == occurs_twice("29+00")
   expect outcome("{route}\nlet stop = 29+00\nprint 28+50 after mill to stop")
-    == [occurs_twice("29+00")]
+    == occurs_twice("29+00")
 }
 
 test "a negative end stands alone too, and parentheses may go around the start or the whole" {

@@ -1,39 +1,9 @@
 // Runs whole files that have materials, layers and schedules.
-import ./report
-import ./source
-
-const route = """
-  road 10+00 to 50+00 in ft
-  break creek: 12+00 back = 15+00 ahead
-  break mill: 30+00 back = 28+00 ahead
-  """
-
-// A line that's added to this is line 7.
-const job = """
-  {route}
-  material surface: 145 lb/ft3
-  material binder: 110 lb/yd2/in
-  let lane = 40+00 to 50+00 width 12 ft
-  """
-
-// Returns the report's rows with single spaces, or else each mistake after its line's number.
-fn outcome(file: Str) -> List<Text> {
-  rows = report.run(source.split_lines(file)) catch e {
-    return e.found.map(one => "{one.mark.line_number()}: {one.message}")
-  }
-
-  rows.lines().map(row => row.words().list().join(" "))
-}
-
-fn with_job(lines: Str) -> Text { outcome("{job}\n{lines}").join("\n") }
-
-fn expect_all(cases: [(Str, Str)]) {
-  for (expression, expected) in cases { expect with_job("print \"\" {expression}") == expected }
-}
+import ./helpers { expect_all, job, outcome, printed, report_of, route }
 
 test "a material stands for its density, in arithmetic or a print" {
-  expect with_job("print surface") == "surface 145.00 lb/ft3"
-  expect_all([
+  expect outcome("{job}\nprint surface") == "surface 145.00 lb/ft3"
+  expect_all(job, [
     ("binder as lb/yd2/in", "110.00 lb/yd2/in"),
     ("100 ft2 * 2 in * surface as lb", "2,416.67 lb"),
     ("surface + surface - 1 lb/ft3", "289.00 lb/ft3"),
@@ -53,7 +23,7 @@ test "a material's value is any expression for a density above zero" {
     ("lane", "7: expected a density, but this is a strip"),
     ("2 t/yd3", "7: on a road in feet, write `ton` for 2,000 lb or `tonne` for 1,000 kg"),
   ] {
-    expect with_job("material mix: {value}\nprint mix") == expected
+    expect outcome("{job}\nmaterial mix: {value}\nprint mix") == expected
   }
 }
 
@@ -68,12 +38,8 @@ test "a material is named by the rules of `let`" {
     ("print mix\nmaterial mix: surface", "7: no `let` above this line defines mix"),
     ("material material: surface\nprint material", "material 145.00 lb/ft3"),
   ] {
-    expect with_job(lines) == expected
+    expect outcome("{job}\n{lines}") == expected
   }
-}
-
-fn report_of(file: Str) -> List<Text> {
-  report.run(source.split_lines(file)).lines().map(row => "{row}")
 }
 
 test "layers print a row for each material, in the order of the `material` lines" {
@@ -111,7 +77,7 @@ test "`let` names the same material, and `material` makes another" {
     print all as ft3
     print "Top" volume(all of top) as ft3
     """
-  expect with_job(lines).lines() == [
+  expect outcome("{job}\n{lines}").lines() == [
     "all: surface 5,000.00 ft3 40+00 to 50+00",
     "all: twin 1,000.00 ft3 40+00 to 50+00",
     "Top 5,000.00 ft3",
@@ -119,7 +85,7 @@ test "`let` names the same material, and `material` makes another" {
 }
 
 test "layers of no width or depth cover road, and those that cover none print a plain zero" {
-  expect_all([
+  expect_all(job, [
     ("lane depth 0 in of surface", ": surface 0.00 ton 40+00 to 50+00"),
     ("11+00 to 16+00 width 0 ft depth 1 in of binder", ": binder 0.00 ton 11+00 to 16+00"),
     ("lane depth 1 in of surface of binder", "0.00 ton"),
@@ -131,7 +97,7 @@ test "layers of no width or depth cover road, and those that cover none print a 
 
 test "a depth is a length that isn't negative, on a strip, and is followed by `of` and a material" {
   no_of = "7: expected `of` and a material after the depth, but"
-  expect_all([
+  expect_all(job, [
     ("lane depth -1 in of surface", "7: a depth can't be negative"),
     ("lane depth 2 of surface", "7: expected a length, but this is a plain number"),
     ("lane depth (10+00 to 11+00) of surface", "7: expected a length, but this is a range"),
@@ -168,7 +134,7 @@ test "any other use of layers is refused" {
     ("top of binder as ft", "ft measures a length, but layers are printed as a weight or a volume"),
     ("top as t", "on a road in feet, write `ton` for 2,000 lb or `tonne` for 1,000 kg"),
   ] {
-    expect with_job("let top = lane depth 2 in of surface\nprint top\nprint {expression}")
+    expect outcome("{job}\nlet top = lane depth 2 in of surface\nprint top\nprint {expression}")
       == "9: {message}"
   }
 }
@@ -204,7 +170,7 @@ test "a depth tapers between the ends of the road that its strip covers" {
     ("(lane except 44+00 to 46+00) + (44+00 to 46+00 width 0 ft)", "4,800.00 ft3"),
     ("(lane within 10+00 to 11+00)", "0.00 ft3"),
   ] {
-    expect with_job("print \"\" volume({surface} depth 0 in to 12 in of surface) as ft3") == volume
+    expect printed(job, "volume({surface} depth 0 in to 12 in of surface) as ft3") == volume
   }
 }
 
@@ -224,15 +190,15 @@ test "a depth's taper is refused on broken road, and after a cut that isn't in p
   ] {
     for depths in ["0 in to 3 in", "2 in to 2 in", "(0 in to 3 in)", "grow"] {
       constant = "print {surface} depth 2 in of surface"
-      expect with_job(
-        "let grow = 0 in to 3 in\n{constant}\nprint {surface} depth {depths} of surface"
+      expect outcome(
+        "{job}\nlet grow = 0 in to 3 in\n{constant}\nprint {surface} depth {depths} of surface"
       ) == "9: {message}"
     }
   }
 }
 
 test "neither end of a depth's taper is negative" {
-  expect_all([
+  expect_all(job, [
     ("lane depth 0 in to -1 in of surface", "7: a depth can't be negative"),
     ("lane depth (-1 in to 0 in) of surface", "7: a depth can't be negative"),
     ("lane depth 0 to 1 in of surface", "7: expected a length, but this is a plain number"),
@@ -323,11 +289,11 @@ test "a file that has one of those words as a name prints what it would with any
     print "" 29+00 before {word} to 29+00 after {word} width {word} to {word} * 2
     print "" 1 lb/ft / {word} as lb/ft2
     """
-  expect outcome(file) == ["2.00 ft", "60.00 in", "66.67 yd2", "0.50 lb/ft2"]
+  expect outcome(file).lines() == ["2.00 ft", "60.00 in", "66.67 yd2", "0.50 lb/ft2"]
 }
 
 test "a schedule skips the pieces that its value doesn't cover, and has a zero if that's all" {
-  expect_all([
+  expect_all(job, [
     (
       "lane except 41+00 to 49+50 every 300 ft",
       "133.33 yd2 40+00 to 41+00\n66.67 yd2 49+50 to 50+00",
@@ -343,7 +309,7 @@ test "a schedule skips the pieces that its value doesn't cover, and has a zero i
 
 test "a schedule takes a range, a strip or layers, and a length above zero" {
   wrong_value = "7: a schedule takes a range, a strip or layers, but this is"
-  expect_all([
+  expect_all(job, [
     ("5 ft every 1 ft", "{wrong_value} a length"),
     ("10+00 every 1 ft", "{wrong_value} a station"),
     ("surface every 1 ft", "{wrong_value} a material"),
@@ -366,7 +332,7 @@ test "a schedule takes a range, a strip or layers, and a length above zero" {
 
 test "a schedule's ends are at most 10,000 lengths apart, however little lies between them" {
   ends = "road 0+00 to 200+00 in ft\nlet ends = (0+00 to 0+01) + (100+00 to 100+01)"
-  expect outcome("{ends}\nprint ends every 1.0001 ft").size == 2
+  expect outcome("{ends}\nprint ends every 1.0001 ft").lines().size == 2
   expect outcome("{ends}\nprint ends every 2 ft\nprint ends every {each("1", "1.00009999999")} ft")
-    == ["4: a schedule is at most 10,000 lengths long, and 0+00 to 100+01 is more"]
+    == "4: a schedule is at most 10,000 lengths long, and 0+00 to 100+01 is more"
 }

@@ -1,26 +1,7 @@
-const route = """
-  road 10+00 to 50+00 in ft
-  break creek: 12+00 back = 15+00 ahead
-  break mill: 30+00 back = 28+00 ahead
-  """
-
-// Returns the report with single spaces, or else each mistake after its line's number.
-fn outcome(file: Str) -> Text {
-  report = run(source.split_lines(file)) catch e {
-    return e.found.map(one => "{one.mark.line_number()}: {one.message}").join("\n")
-  }
-
-  report.words().list().join(" ")
-}
-
-fn printed(expression: Str) -> Text { outcome("{route}\nprint \"\" {expression}") }
-
-fn expect_all(cases: [(Str, Str)]) {
-  for (expression, expected) in cases { expect printed(expression) == expected }
-}
+import ./helpers { expect_all, outcome, printed, report_of, route }
 
 test "quantities are exact, and print in the road's units unless asked" {
-  expect_all([
+  expect_all(route, [
     ("1 m", "3.28 ft"),
     ("100 ft * 12 ft", "133.33 yd2"),
     ("100 ft * 12 ft * 2 in", "7.41 yd3"),
@@ -47,7 +28,7 @@ test "each kind of quantity has its usual unit, on either kind of road" {
     ("100 uston", "100.00 ton", "90.72 t"),
     ("145 lb/ft3", "145.00 lb/ft3", "2.32 t/m3"),
   ] {
-    expect printed(expression) == on_feet
+    expect printed(route, expression) == on_feet
     expect outcome("road 0+00 to 1+00 in m\nprint \"\" {expression}") == on_meters
   }
 }
@@ -63,7 +44,7 @@ test "either kind of road takes the units that have one size there" {
     print "Tack" lane * 0.06 gal/yd2 as usgal
     print "Tack again" lane * 0.06 usgal/yd2 as gal
     """
-  expect run(source.split_lines(in_feet)).lines() == [
+  expect report_of(in_feet) == [
     "Short tons  148.15  ton",
     "Tonnes      148.15  tonne",
     "Tack         80.00  usgal",
@@ -76,7 +57,7 @@ test "either kind of road takes the units that have one size there" {
     print "Tack" lane * 0.3 L/m2 as usgal
     print "Drum" 55 usgal as L places 6
     """
-  expect run(source.split_lines(in_meters)).lines()
+  expect report_of(in_meters)
     == ["Asphalt      420.00  t", "Tack         277.38  usgal", "Drum     208.197648  L"]
 }
 
@@ -139,12 +120,12 @@ test "no other unit is refused, alone or divided" {
 test "nothing is rounded on the way to a printed number" {
   expect outcome("{route}\nlet third = 1 ft / 3\nprint \"\" third * 3000000000000000 places 12")
     == "1,000,000,000,000,000.000000000000 ft"
-  expect printed("(10+00 to 10+00.000001 width 1 mm / 7) * 7000000000 as m2 places 12")
+  expect printed(route, "(10+00 to 10+00.000001 width 1 mm / 7) * 7000000000 as m2 places 12")
     == "0.304800000000 m2"
 }
 
 test "arithmetic on stations follows real distance" {
-  expect_all([
+  expect_all(route, [
     ("20+00 - 10+00", "700.00 ft"),
     ("10+00 - 20+00", "-700.00 ft"),
     ("29+00 after mill - 29+00 before mill", "200.00 ft"),
@@ -160,7 +141,7 @@ test "arithmetic on stations follows real distance" {
 }
 
 test "a moved station lands on the nearest millionth, and a tie goes the longer way" {
-  expect_all([
+  expect_all(route, [
     ("20+00 + 0.00000049 ft", "20+00"),
     ("20+00 + 0.0000005 ft", "20+00.000001"),
     ("20+00 - 0.0000005 ft", "19+99.999999"),
@@ -172,7 +153,7 @@ test "a moved station lands on the nearest millionth, and a tie goes the longer 
 }
 
 test "a range is measured along the road, and shown with its stations" {
-  expect_all([
+  expect_all(route, [
     ("10+00 to 20+00", "700.00 ft 10+00 to 20+00"),
     ("12+00 to 15+00", "0.00 ft"),
     ("10+00 to 15+00", "200.00 ft 10+00 to 12+00"),
@@ -192,7 +173,7 @@ test "a range is measured along the road, and shown with its stations" {
 }
 
 test "ranges are joined, cut and limited" {
-  expect_all([
+  expect_all(route, [
     ("(15+00 to 20+00) + (10+00 to 12+00)", "700.00 ft 10+00 to 20+00"),
     ("10+00 to 20+00 except 11+00 to 16+00", "500.00 ft 10+00 to 11+00, 16+00 to 20+00"),
     ("10+00 to 20+00 within 19+00 to 25+00", "100.00 ft 19+00 to 20+00"),
@@ -214,7 +195,7 @@ test "ranges are joined, cut and limited" {
 
 test "a strip has an area, and a taper follows real distance" {
   taper = "10+00 to 19+00 width 0 ft to 12 ft"  // 600 ft long, with the break a third of the way.
-  expect_all([
+  expect_all(route, [
     ("10+00 to 20+00 width 10 ft + 2 ft as ft2", "8,400.00 ft2"),
     ("{taper} as ft2", "3,600.00 ft2"),
     ("{taper} within 10+00 to 12+00 as ft2", "400.00 ft2"),
@@ -267,7 +248,7 @@ test "a taper may come before a cut, or after one that's in parentheses or named
     print "Named" left width 0 ft to 12 ft as ft2
     print "Constant" flare except bridge width 12 ft as ft2
     """
-  expect run(source.split_lines(file)).lines() == [
+  expect report_of(file) == [
     "Taper, then cut  3,840.00  ft2",
     "Cut, then taper  4,800.00  ft2",
     "Named            4,800.00  ft2",
@@ -286,7 +267,7 @@ test "the README's tapers and cuts" {
 }
 
 test "widths that make no sense are refused" {
-  expect_all([
+  expect_all(route, [
     ("10+00 to 11+00 width -1 ft", "4: a width can't be negative"),
     ("10+00 to 11+00 width 1 ft to -1 ft", "4: a width can't be negative"),
     ("10+00 to 11+00 width 0 to 12 ft", "4: expected a length, but this is a plain number"),
@@ -300,7 +281,7 @@ test "widths that make no sense are refused" {
 }
 
 test "values of the wrong kind are refused" {
-  expect_all([
+  expect_all(route, [
     ("1 ft + 1 ft2", "4: a length and an area can't be added or subtracted"),
     ("1 ft / (1 - 1)", "4: this divides by zero"),
     ("10+00 + 50", "4: expected a length, but this is a plain number"),
@@ -338,7 +319,7 @@ test "a name over a number with a unit divides by that unit" {
 
 test "a name is defined once, before it's used" {
   expect outcome("{route}\nlet lane = 12 ft\nprint lane * 2") == "lane * 2 24.00 ft"
-  expect outcome("{route}\nlet a = 1\nlet A = 2\nprint a\nprint A") == "a 1.00 A 2.00"
+  expect outcome("{route}\nlet a = 1\nlet A = 2\nprint a\nprint A") == "a 1.00\nA 2.00"
   expect outcome("{route}\nprint a\nlet a = 1\nlet a = 2")
     == "4: no `let` above this line defines a\n6: line 5 already defines a"
 }
@@ -449,8 +430,8 @@ test "a comment changes nothing, and no line after it is passed over, however it
 const comma_in_number = "4: a comma between digits could be read two ways: write a number as 1200 or 2.5, or put a space after the comma"
 
 test "a comma in a number doesn't give round_up its step" {
-  expect printed("round_up(10000 yd2 / 1,200 yd2)") == comma_in_number
-  expect printed("round_up(1,116.50 / 20)") == comma_in_number
+  expect printed(route, "round_up(10000 yd2 / 1,200 yd2)") == comma_in_number
+  expect printed(route, "round_up(1,116.50 / 20)") == comma_in_number
 }
 
 type Digits = Int where 0 <= it <= 999_999
@@ -468,16 +449,16 @@ test "a number that's written with a comma is never read as two, wherever it sta
       "length(10+00 to 10+00 + {number} ft)",
       "2 * {number}",
     ] {
-      expect printed(expression) == comma_in_number
+      expect printed(route, expression) == comma_in_number
     }
   }
 
   // A comma that can't be part of a number still comes between two.
   for pair in ["{before}.0,1", "{before} ,1", "{before}, 1", "({before}),1", "{before},.5"] {
-    expect printed("round_up({pair}) places 0") == before.with_commas()
+    expect printed(route, "round_up({pair}) places 0") == before.with_commas()
   }
 }
 
 test "a tab in a label is shown as a space" {
-  expect outcome("{route}\nprint 1\t+\t2\nprint \"Top\tcourse\" 4") == "1 + 2 3.00 Top course 4.00"
+  expect outcome("{route}\nprint 1\t+\t2\nprint \"Top\tcourse\" 4") == "1 + 2 3.00\nTop course 4.00"
 }

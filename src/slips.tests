@@ -1,9 +1,8 @@
 // Runs whole files with a line that can't settle what its writer meant.
-import ./report
-import ./source
+import ./helpers { outcome, printed }
 
 // A line that's added to this is line 9.
-const job = """
+const site = """
   road 10+00 to 50+00 in ft
   material surface: 145 lb/ft3
   material binder: 150 lb/ft3
@@ -14,26 +13,15 @@ const job = """
   let b = 14+00 to 18+00
   """
 
-// Returns the report with single spaces, or else each mistake after its line's number.
-fn with_job(lines: Str) -> Text {
-  rows = report.run(source.split_lines("{job}\n{lines}")) catch e {
-    return e.found.map(one => "{one.mark.line_number()}: {one.message}").join("\n")
-  }
-
-  rows.words().list().join(" ")
-}
-
-fn printed(expression: Str) -> Text { with_job("print \"\" {expression}") }
-
 fn dash_refusal(feet: Str, inches: Str) -> Text {
   "9: a dash between feet and inches could be read two ways: write `({feet} ft + {inches} in)` to add them, or `{feet} ft - {inches} in` to subtract"
 }
 
 test "feet and inches with a dash aren't subtracted" {
-  expect printed("10+00 to 20+00 width 12 ft-6 in as ft2") == dash_refusal("12", "6")
-  expect printed("10+00 to 20+00 width (12 ft + 6 in) as ft2") == "12,500.00 ft2"
-  expect printed("10+00 to 20+00 width 12 ft - 6 in as ft2") == "11,500.00 ft2"
-  expect printed("12 ft-2 ft") == "10.00 ft"
+  expect printed(site, "10+00 to 20+00 width 12 ft-6 in as ft2") == dash_refusal("12", "6")
+  expect printed(site, "10+00 to 20+00 width (12 ft + 6 in) as ft2") == "12,500.00 ft2"
+  expect printed(site, "10+00 to 20+00 width 12 ft - 6 in as ft2") == "11,500.00 ft2"
+  expect printed(site, "12 ft-2 ft") == "10.00 ft"
 }
 
 type Amount = Int where 0 <= it <= 99
@@ -70,9 +58,9 @@ test "a minus subtracts, unless it could be the dash of feet and inches, whereve
   (left, right) = ("{feet}{before_unit.text}ft", "{inches}{before_unit.text}in")
   minus = "{before.text}-{after.text}"
   for line in uses_of_a_length {
-    subtracted = with_job(line.replace("?", "({left}) - ({right})"))
+    subtracted = outcome("{site}\n{line.replace("?", "({left}) - ({right})")}")
     expect not subtracted.starts_with("9: ")
-    expect with_job(line.replace("?", "{left}{minus}{right}"))
+    expect outcome("{site}\n{line.replace("?", "{left}{minus}{right}")}")
       == if before is :nothing or after is :nothing {
         dash_refusal("{feet}", inches)
       } else {
@@ -82,7 +70,8 @@ test "a minus subtracts, unless it could be the dash of feet and inches, whereve
 
   // The two ways that the message offers give the two meanings.
   for (way, sign) in [("({feet} ft + {inches} in)", 1), ("{feet} ft - {inches} in", -1)] {
-    expect printed("{way} as in") == printed("{120 * feet + sign * tenths} in / 10 as in")
+    expect printed(site, "{way} as in")
+      == printed(site, "{120 * feet + sign * tenths} in / 10 as in")
   }
 }
 
@@ -103,9 +92,9 @@ test "no other minus is taken for that dash" (before: Blank, after: Blank) {
     ("12 ft", "2 * 3 in"),
     ("20+00", "6 in"),
   ] {
-    subtracted = printed("({left}) - ({right})")
+    subtracted = printed(site, "({left}) - ({right})")
     expect not subtracted.starts_with("9: ")
-    expect printed("{left}{before.text}-{after.text}{right}") == subtracted
+    expect printed(site, "{left}{before.text}-{after.text}{right}") == subtracted
   }
 }
 
@@ -125,7 +114,7 @@ test "a strip isn't subtracted, but an area is" {
     "bridge - ramp",
     "(lane depth 2 in of surface) - ramp",
   ] {
-    expect printed(expression) == strip_refusal
+    expect printed(site, expression) == strip_refusal
   }
 
   for (expression, area) in [
@@ -135,7 +124,7 @@ test "a strip isn't subtracted, but an area is" {
     ("lane + -ramp", "10,800.00"),
     ("lane - ramp / 2", "11,400.00"),
   ] {
-    expect printed("{expression} as ft2") == "{area} ft2"
+    expect printed(site, "{expression} as ft2") == "{area} ft2"
   }
 }
 
@@ -144,11 +133,11 @@ fn sum_refusal(operator: Str) -> Text {
 }
 
 test "a cut after a sum doesn't cut all of it" {
-  expect printed("lane + ramp except bridge") == sum_refusal("except")
-  expect printed("a + b within bridge") == sum_refusal("within")
+  expect printed(site, "lane + ramp except bridge") == sum_refusal("except")
+  expect printed(site, "a + b within bridge") == sum_refusal("within")
 
   (under, over) = ("(lane depth 3 in of binder)", "(lane depth 2 in of surface)")
-  expect printed("weight({under} + {over} of surface)") == sum_refusal("of")
+  expect printed(site, "weight({under} + {over} of surface)") == sum_refusal("of")
 
   for (expression, area) in [
     ("lane + (ramp except bridge)", "12,000.00"),
@@ -157,12 +146,12 @@ test "a cut after a sum doesn't cut all of it" {
     ("a + b width 12 ft except bridge", "6,000.00"),
     ("10+00 to 19+00 + 100 ft except bridge width 12 ft", "10,800.00"),
   ] {
-    expect printed("{expression} as ft2") == "{area} ft2"
+    expect printed(site, "{expression} as ft2") == "{area} ft2"
   }
 
-  expect with_job("let both = lane + ramp\nprint both except bridge as ft2")
+  expect outcome("{site}\nlet both = lane + ramp\nprint both except bridge as ft2")
     .ends_with("10,800.00 ft2")
-  expect printed("lane depth 1 in + 1 in of surface") == ": surface 145.00 ton 10+00 to 20+00"
+  expect printed(site, "lane depth 1 in + 1 in of surface") == ": surface 145.00 ton 10+00 to 20+00"
 }
 
 // What can be both added and cut, and a step that leads on from each to the next.
@@ -220,32 +209,32 @@ test "a line gives what its steps do when each is named, unless it cuts a bare s
     "print \"\" (?) except 11+00 to 11+50 every 300 ft",
     "let unused = ?",
   ] {
-    stepwise = with_job("{named}\n{line.replace("?", "v{moves.size}")}")
-    expect with_job(line.replace("?", value)) == (refusal else stepwise)
+    stepwise = outcome("{site}\n{named}\n{line.replace("?", "v{moves.size}")}")
+    expect outcome("{site}\n{line.replace("?", value)}") == (refusal else stepwise)
   }
 }
 
 test "a break that's entered twice doesn't add its length twice" {
   mill = "30+00 back = 28+00 ahead"
-  route = "print \"\" length(10+00 to 50+00)"
-  expect with_job("break mill: {mill}\n{route}") == "4,200.00 ft"
-  expect with_job("break mill: {mill}\nbreak mill2: 30+00.00 back = 28+00 ahead\n{route}")
+  whole = "print \"\" length(10+00 to 50+00)"
+  expect outcome("{site}\nbreak mill: {mill}\n{whole}") == "4,200.00 ft"
+  expect outcome("{site}\nbreak mill: {mill}\nbreak mill2: 30+00.00 back = 28+00 ahead\n{whole}")
     == "10: break mill2 has the same stations as break mill: enter each break once"
 
   sharing = "break yard: 30+00 back = 29+00 ahead\nbreak farm: 31+00 back = 29+00 ahead"
-  expect with_job("break mill: {mill}\n{sharing}\n{route}") == "4,500.00 ft"
+  expect outcome("{site}\nbreak mill: {mill}\n{sharing}\n{whole}") == "4,500.00 ft"
 }
 
 const pounds_refusal = "9: this `#` could be read two ways: write `lb` for pounds, or put a space on each side of the `#` to begin a comment"
 
 test "a `#` for pounds doesn't hide the rest of its line" {
   for rate in ["110#", "110#/yd2", "110 #/yd2"] {
-    expect printed("lane * {rate}") == pounds_refusal
+    expect printed(site, "lane * {rate}") == pounds_refusal
   }
 
-  expect printed("lane * 110 lb/yd2") == "73.33 ton"
-  expect printed("110 # a note") == "110.00"
-  expect with_job("print \"At 110#/yd2\" lane * 110 lb/yd2 # was 110#/yd2")
+  expect printed(site, "lane * 110 lb/yd2") == "73.33 ton"
+  expect printed(site, "110 # a note") == "110.00"
+  expect outcome("{site}\nprint \"At 110#/yd2\" lane * 110 lb/yd2 # was 110#/yd2")
     == "At 110#/yd2 73.33 ton"
 }
 
@@ -279,12 +268,12 @@ test "a `#` begins a comment that changes nothing, unless it could mean pounds" 
   remark = "{after.text}{picks.map(pick => words[Int(pick) % words.size]).join("")}"
   could_be_pounds = before is :nothing or remark.starts_with("/")
   for (line, ends_with_number) in endings {
-    plain = with_job(line)
+    plain = outcome("{site}\n{line}")
     expect not plain.starts_with("9: ")
-    expect with_job("{line}{before.text}#{remark}")
+    expect outcome("{site}\n{line}{before.text}#{remark}")
       == if ends_with_number and could_be_pounds { pounds_refusal } else { plain }
 
     // The way that the message gives to begin a comment always works.
-    expect with_job("{line} # {remark}") == plain
+    expect outcome("{site}\n{line} # {remark}") == plain
   }
 }
