@@ -174,29 +174,6 @@ test "a depth tapers between the ends of the road that its strip covers" {
   }
 }
 
-test "a depth's taper is refused on broken road, and after a cut that isn't in parentheses or named" {
-  broken =
-    "a depth that tapers needs an unbroken strip. Taper the whole of it, and then use `except`"
-  after_cut = "a taper after a cut could be read two ways: taper first and cut afterward, or put the cut strip in parentheses to taper what's left"
-  for (surface, message) in [
-    ("lane except 44+00 to 46+00", broken),
-    ("(lane except 44+00 to 46+00)", broken),
-    ("lane + (10+00 to 11+00 width 1 ft)", broken),
-    ("lane except 48+00 to 50+00", after_cut),
-    ("lane within 10+00 to 50+00", after_cut),
-    ("lane within 10+00 to 11+00", after_cut),
-    ("10+00 to 20+00 except 18+00 to 22+00 width 12 ft", after_cut),
-    ("(10+00 to 20+00) within (10+00 to 20+00) width 12 ft", after_cut),
-  ] {
-    for depths in ["0 in to 3 in", "2 in to 2 in", "(0 in to 3 in)", "grow"] {
-      constant = "print {surface} depth 2 in of surface"
-      expect outcome(
-        "{job}\nlet grow = 0 in to 3 in\n{constant}\nprint {surface} depth {depths} of surface"
-      ) == "9: {message}"
-    }
-  }
-}
-
 test "neither end of a depth's taper is negative" {
   expect_all(job, [
     ("lane depth 0 in to -1 in of surface", "7: a depth can't be negative"),

@@ -1,5 +1,5 @@
-// Runs whole files with a line that can't settle what its writer meant.
-import ./helpers { outcome, printed }
+// Lines that could be read two ways, and those that come close but can't.
+import ../helpers { job, outcome, printed, report_of, route }
 
 // A line that's added to this is line 9.
 const site = """
@@ -275,5 +275,119 @@ test "a `#` begins a comment that changes nothing, unless it could mean pounds" 
 
     // The way that the message gives to begin a comment always works.
     expect outcome("{site}\n{line} # {remark}") == plain
+  }
+}
+
+const comma_in_number = "4: a comma between digits could be read two ways: write a number as 1200 or 2.5, or put a space after the comma"
+
+test "a comma in a number doesn't give round_up its step" {
+  expect printed(route, "round_up(10000 yd2 / 1,200 yd2)") == comma_in_number
+  expect printed(route, "round_up(1,116.50 / 20)") == comma_in_number
+}
+
+type Digits = Int where 0 <= it <= 999_999
+
+test "a number that's written with a comma is never read as two, wherever it stands" (
+  before: Digits,
+  after: Digits,
+) {
+  for number in ["{before},{after}", (1_000 + before).with_commas(), "{before},{after}.50"] {
+    for expression in [
+      "round_up({number})",
+      "round_up({number} / 20)",
+      "round_up(7 yd2 * {number} yd2)",
+      "round_up({number} ton, 5 ton)",
+      "length(10+00 to 10+00 + {number} ft)",
+      "2 * {number}",
+    ] {
+      expect printed(route, expression) == comma_in_number
+    }
+  }
+
+  // A comma that can't be part of a number still comes between two.
+  for pair in ["{before}.0,1", "{before} ,1", "{before}, 1", "({before}),1", "{before},.5"] {
+    expect printed(route, "round_up({pair}) places 0") == before.with_commas()
+  }
+}
+
+test "a name over a number with a unit divides by that unit" {
+  expect outcome("{route}\nlet n = 3\nprint \"\" 1200 ft2 * n/4 in") == "10,800.00 ft"
+}
+
+const flare = """
+  road 0+00 to 50+00 in ft
+  break creek: 12+00 back = 15+00 ahead
+  let flare = 10+00 to 23+00
+  let bridge = 21+00 to 25+00
+  """
+
+const taper_after_cut = "a taper after a cut could be read two ways: taper first and cut afterward, or put the cut range in parentheses to taper what's left"
+
+test "a taper straight after a cut is refused, whatever the cut removes" {
+  cut = each(
+    "flare except bridge",
+    "flare within 0+00 to 50+00",
+    "flare except 40+00 to 41+00",
+    "flare except flare",
+    "flare except (bridge)",
+    "(flare) except bridge",
+    "(flare except bridge) within flare",
+    "flare except 16+00 to 17+00 within 17+00 to 20+00",
+  )
+  widths = each("0 ft to 12 ft", "12 ft to 12 ft", "(0 ft to 12 ft)", "grow")
+  line = each(
+    "print \"Flare\" {cut} width {widths} as ft2",
+    "let unused = 2 * ({cut} width {widths} except bridge)",
+  )
+  expect outcome("{flare}\nlet grow = 0 ft to 12 ft\n{line}") == "6: {taper_after_cut}"
+}
+
+test "a taper may come before a cut, or after one that's in parentheses or named" {
+  file = """
+    {flare}
+    let left = flare except bridge
+    print "Taper, then cut" flare width 0 ft to 12 ft except bridge as ft2
+    print "Cut, then taper" (flare except bridge) width 0 ft to 12 ft as ft2
+    print "Named" left width 0 ft to 12 ft as ft2
+    print "Constant" flare except bridge width 12 ft as ft2
+    """
+  expect report_of(file) == [
+    "Taper, then cut  3,840.00  ft2",
+    "Cut, then taper  4,800.00  ft2",
+    "Named            4,800.00  ft2",
+    "Constant         9,600.00  ft2",
+  ]
+}
+
+test "the README's tapers and cuts" {
+  for (expression, expected) in [
+    ("10+00 to 20+00 width 0 ft to 12 ft except 18+00 to 22+00", "3,840.00 ft2"),
+    ("(10+00 to 20+00 except 18+00 to 22+00) width 0 ft to 12 ft", "4,800.00 ft2"),
+    ("10+00 to 20+00 except 18+00 to 22+00 width 0 ft to 12 ft", "2: {taper_after_cut}"),
+  ] {
+    expect outcome("road 0+00 to 50+00 in ft\nprint \"\" {expression} as ft2") == expected
+  }
+}
+
+test "a depth's taper is refused on broken road, and after a cut that isn't in parentheses or named" {
+  broken =
+    "a depth that tapers needs an unbroken strip. Taper the whole of it, and then use `except`"
+  after_cut = "a taper after a cut could be read two ways: taper first and cut afterward, or put the cut strip in parentheses to taper what's left"
+  for (surface, message) in [
+    ("lane except 44+00 to 46+00", broken),
+    ("(lane except 44+00 to 46+00)", broken),
+    ("lane + (10+00 to 11+00 width 1 ft)", broken),
+    ("lane except 48+00 to 50+00", after_cut),
+    ("lane within 10+00 to 50+00", after_cut),
+    ("lane within 10+00 to 11+00", after_cut),
+    ("10+00 to 20+00 except 18+00 to 22+00 width 12 ft", after_cut),
+    ("(10+00 to 20+00) within (10+00 to 20+00) width 12 ft", after_cut),
+  ] {
+    for depths in ["0 in to 3 in", "2 in to 2 in", "(0 in to 3 in)", "grow"] {
+      constant = "print {surface} depth 2 in of surface"
+      expect outcome(
+        "{job}\nlet grow = 0 in to 3 in\n{constant}\nprint {surface} depth {depths} of surface"
+      ) == "9: {message}"
+    }
   }
 }
