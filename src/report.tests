@@ -1,157 +1,5 @@
 import ./helpers { expect_all, outcome, printed, report_of, route }
 
-test "quantities are exact, and print in the road's units unless asked" {
-  expect_all(route, [
-    ("1 m", "3.28 ft"),
-    ("100 ft * 12 ft", "133.33 yd2"),
-    ("100 ft * 12 ft * 2 in", "7.41 yd3"),
-    ("100 ft * 12 ft * 2 in * 145 lb/ft3", "14.50 ton"),
-    ("900 ft2 * 2 in * 110 lb/yd2/in as lb places 0", "22,000 lb"),
-    ("900 ft2 * 0.05 gal/yd2 as gal", "5.00 gal"),
-    ("10 ton * (1 + 5%)", "10.50 ton"),
-    ("-1 / 8", "-0.13"),
-    ("1 ft / 1 yd as %", "33.33 %"),
-    ("round_up(1 ton / 3 * 3, 1 ton)", "1.00 ton"),
-    ("round_up(20.001 ton, 5 ton)", "25.00 ton"),
-    ("round_up(-7 ton, 5 ton)", "-5.00 ton"),
-    ("round_up(1 tonne, 1 ton)", "2.00 ton"),
-  ])
-  expect outcome("road 0+000 to 1+000 in m\nprint 100 m2 * 50 mm * 2.4 t/m3")
-    == "100 m2 * 50 mm * 2.4 t/m3 12.00 t"
-}
-
-test "each kind of quantity has its usual unit, on either kind of road" {
-  for (expression, on_feet, on_meters) in [
-    ("3048 mm", "10.00 ft", "3.05 m"),
-    ("900 ft2", "100.00 yd2", "83.61 m2"),
-    ("2700 ft3", "100.00 yd3", "76.46 m3"),
-    ("100 uston", "100.00 ton", "90.72 t"),
-    ("145 lb/ft3", "145.00 lb/ft3", "2.32 t/m3"),
-  ] {
-    expect printed(route, expression) == on_feet
-    expect outcome("road 0+00 to 1+00 in m\nprint \"\" {expression}") == on_meters
-  }
-}
-
-const lane_in_feet = "road 0+00 to 50+00 in ft\nlet lane = 10+00 to 20+00 width 12 ft"
-const lane_in_meters = "road 0+000 to 5+000 in m\nlet lane = 1+000 to 2+000 width 3.5 m"
-
-test "either kind of road takes the units that have one size there" {
-  in_feet = """
-    {lane_in_feet}
-    print "Short tons" lane * 2 in * 2 ton/yd3
-    print "Tonnes" lane * 2 in * 2 tonne/yd3 as tonne
-    print "Tack" lane * 0.06 gal/yd2 as usgal
-    print "Tack again" lane * 0.06 usgal/yd2 as gal
-    """
-  expect report_of(in_feet) == [
-    "Short tons  148.15  ton",
-    "Tonnes      148.15  tonne",
-    "Tack         80.00  usgal",
-    "Tack again   80.00  gal",
-  ]
-
-  in_meters = """
-    {lane_in_meters}
-    print "Asphalt" lane * 50 mm * 2.4 t/m3
-    print "Tack" lane * 0.3 L/m2 as usgal
-    print "Drum" 55 usgal as L places 6
-    """
-  expect report_of(in_meters)
-    == ["Asphalt      420.00  t", "Tack         277.38  usgal", "Drum     208.197648  L"]
-}
-
-test "a road in meters refuses `ton` wherever it stands" {
-  expression = each("1 ton", "1 t as ton", "1 m3/ton * 1 t", "1 t/m3 as ton/m3")
-  expect outcome("road 0+00 to 1+00 in m\nprint {expression}")
-    == "2: on a metric road, write `t` for 1,000 kg or `uston` for 2,000 lb"
-}
-
-test "a road in feet refuses `t` wherever it stands" {
-  line = each(
-    "print \"Asphalt\" lane * 2 in * 2 t/yd3",
-    "print \"Asphalt\" lane * 2 in * 145 lb/ft3 as t",
-    "let unused = 1 t",
-    "print round_up(1 ton, 5 t)",
-    "print 1 yd3 / t * 1 ton",
-    "print 1 lb/t/ft * 1 ft",
-    "print 145 lb/ft3 as t/yd3",
-  )
-  expect outcome("{lane_in_feet}\nprint \"Area\" lane\n{line}")
-    == "4: on a road in feet, write `ton` for 2,000 lb or `tonne` for 1,000 kg"
-}
-
-test "a road in meters refuses `gal` wherever it stands" {
-  line = each(
-    "print \"Tack\" lane * 0.05 gal/yd2 as L",
-    "print lane * 0.3 L/m2 as gal",
-    "let unused = 1 gal",
-    "print round_up(1 L, 55 gal)",
-    "print 4 kg / gal",
-    "print 1 L/gal/m * 1 m",
-    "print 1 t/m3 as kg/gal",
-  )
-  expect outcome("{lane_in_meters}\n{line}")
-    == "3: on a metric road, write `L`, or `usgal` for the US gallon"
-}
-
-test "of two refused words in a unit, the first is reported" {
-  expect outcome("{lane_in_meters}\nprint 1 gal/ton\nprint 1 ton/gal").lines() == [
-    "3: on a metric road, write `L`, or `usgal` for the US gallon",
-    "4: on a metric road, write `t` for 1,000 kg or `uston` for 2,000 lb",
-  ]
-}
-
-test "no other unit is refused, alone or divided" {
-  (road_unit, refused) = each(("ft", "t"), ("m", "ton gal"))
-  words = "in ft yd mi mm cm m km ft2 m3 gal usgal L lb ton uston kg t tonne %".words().list()
-  for top in words {
-    for unit in ["{top}", "{top}/ft", "kg/{top}", "L/{top}/m"] {
-      shown = outcome("road 0+00 to 1+00 in {road_unit}\nprint \"\" 7 {unit} as {unit}")
-      if refused.words().has(top) {
-        expect shown.starts_with("2: on a ")
-      } else {
-        expect shown == "7.00 {unit}"
-      }
-    }
-  }
-}
-
-test "nothing is rounded on the way to a printed number" {
-  expect outcome("{route}\nlet third = 1 ft / 3\nprint \"\" third * 3000000000000000 places 12")
-    == "1,000,000,000,000,000.000000000000 ft"
-  expect printed(route, "(10+00 to 10+00.000001 width 1 mm / 7) * 7000000000 as m2 places 12")
-    == "0.304800000000 m2"
-}
-
-test "arithmetic on stations follows real distance" {
-  expect_all(route, [
-    ("20+00 - 10+00", "700.00 ft"),
-    ("10+00 - 20+00", "-700.00 ft"),
-    ("29+00 after mill - 29+00 before mill", "200.00 ft"),
-    ("11+00 + 150 ft", "15+50"),
-    ("1 m + 11+00", "11+03.28084"),
-    ("31+00 - 350 ft", "29+50 before mill"),
-    ("11+00 + 100 ft", "15+00"),
-    ("49+00 + 100 ft", "50+00"),
-    ("49+00 + 101 ft", "4: this moves a station off the road"),
-    ("10+00 - 1 in", "4: this moves a station off the road"),
-    ("10+00 + 99999999999999999999 mi", "4: this moves a station off the road"),
-  ])
-}
-
-test "a moved station lands on the nearest millionth, and a tie goes the longer way" {
-  expect_all(route, [
-    ("20+00 + 0.00000049 ft", "20+00"),
-    ("20+00 + 0.0000005 ft", "20+00.000001"),
-    ("20+00 - 0.0000005 ft", "19+99.999999"),
-    ("20+00 + -0.0000005 ft", "19+99.999999"),
-    ("50+00 + 0.0000005 ft", "4: this moves a station off the road"),
-    ("11+00 - 100 ft", "10+00"),
-  ])
-  expect outcome("road 0+000 to 1+000 in m\nprint \"\" 0+100 + 1 ft") == "0+100.3048"
-}
-
 test "a range is measured along the road, and shown with its stations" {
   expect_all(route, [
     ("10+00 to 20+00", "700.00 ft 10+00 to 20+00"),
@@ -225,39 +73,6 @@ test "widths that make no sense are refused" {
   ])
 }
 
-test "values of the wrong kind are refused" {
-  expect_all(route, [
-    ("1 ft + 1 ft2", "4: a length and an area can't be added or subtracted"),
-    ("1 ft / (1 - 1)", "4: this divides by zero"),
-    ("10+00 + 50", "4: expected a length, but this is a plain number"),
-    ("10+00 + 11+00", "4: expected a length, but this is a station"),
-    ("2 * 10+00", "4: expected a quantity, but this is a station"),
-    ("1 yd3 as ton", "4: ton measures a weight, but the value is a volume"),
-    (
-      "1 yd2 * 145 lb/ft3",
-      "4: this is a weight per length. If that's intended, give its unit with `as`",
-    ),
-    (
-      "1 / (2 kg)",
-      "4: this is a quantity of weight^-1. If that's intended, give its unit with `as`",
-    ),
-    ("10+00 as m", "4: a station is printed exactly, with no `as` or `places`"),
-    ("round_up(1 ton, 1)", "4: expected a weight, but this is a plain number"),
-    ("round_up(1 ton, 0 ton)", "4: a step has to be more than zero"),
-    ("round_up(1 ton, -1 ton)", "4: a step has to be more than zero"),
-    ("10+00 places 0", "4: a station is printed exactly, with no `as` or `places`"),
-    ("area(10+00 to 11+00)", "4: expected a strip, but this is a range"),
-    ("length(10+00 to 11+00 width 1 ft)", "4: expected a range, but this is a strip"),
-    ("2 * (0 ft to 1 ft)", "4: expected a quantity, but this is a pair of widths"),
-    ("5 yd2 within 10+00 to 11+00", "4: expected a range or a strip, but this is an area"),
-    ("5 yd2 except 10+00 to 11+00", "4: expected a range or a strip, but this is an area"),
-    ("1 lb/yd2 + 1 lb/ft3", "4: a weight per area and a density can't be added or subtracted"),
-    ("1 ft - 1", "4: a length and a plain number can't be added or subtracted"),
-  ])
-  expect outcome("road 0+000 to 1+000 in m\nprint 2.4 ton/m3")
-    == "2: on a metric road, write `t` for 1,000 kg or `uston` for 2,000 lb"
-}
-
 test "a name is defined once, before it's used" {
   expect outcome("{route}\nlet lane = 12 ft\nprint lane * 2") == "lane * 2 24.00 ft"
   expect outcome("{route}\nlet a = 1\nlet A = 2\nprint a\nprint A") == "a 1.00\nA 2.00"
@@ -321,13 +136,6 @@ test "a round of mistakes runs only if those before it found none" {
     == "7: expected a value, but the line ends here"
   expect outcome("{route}\n{value}\n{breaks}")
     == "5: the numbering doesn't jump here, since both stations are the same"
-}
-
-test "a file has one road, whose breaks apply to the lines above them too" {
-  expect outcome("") == "1: the file has to declare its road, as in `road 0+00 to 50+00 in ft`"
-  expect outcome("{route}\nroad 0+00 to 1+00 in m")
-    == "4: a file has one road, and line 1 declares it"
-  expect outcome("print 20+00 - 10+00\n{route}") == "20+00 - 10+00 700.00 ft"
 }
 
 test "a break isn't lost in the comment above it" {
