@@ -1,5 +1,46 @@
-// Runs whole files in which a range's end is read onward from its start.
-import ./helpers { outcome, printed, report_of, route }
+// Ranges: their lengths, joining and cutting them, and reading an end onward from its start.
+import ../helpers { expect_all, outcome, printed, report_of, route }
+
+test "a range is measured along the road, and shown with its stations" {
+  expect_all(route, [
+    ("10+00 to 20+00", "700.00 ft 10+00 to 20+00"),
+    ("12+00 to 15+00", "0.00 ft"),
+    ("10+00 to 15+00", "200.00 ft 10+00 to 12+00"),
+    ("29+00 before mill to 28+50 after mill", "150.00 ft 29+00 before mill to 28+50 after mill"),
+    ("11+00 to 11+00 + 150 ft as m", "45.72 m 11+00 to 15+50"),
+    ("(10+00 to 20+00) * 9 ft", "700.00 yd2"),
+    ("length(10+00 to 20+00) - 1 ft", "699.00 ft"),
+    ("end(10+00 to 20+00) - 1 ft", "19+99"),
+    ("end(10+00 to 12+00)", "15+00"),
+    ("start(10+00 to 20+00 except 10+00 to 11+00)", "11+00"),
+    ("start(12+00 to 15+00)", "4: this range is empty, so it has no ends"),
+    (
+      "28+50 after mill to 29+00 before mill",
+      "4: this range runs backward: its end comes first along the road",
+    ),
+  ])
+}
+
+test "ranges are joined, cut and limited" {
+  expect_all(route, [
+    ("(15+00 to 20+00) + (10+00 to 12+00)", "700.00 ft 10+00 to 20+00"),
+    ("10+00 to 20+00 except 11+00 to 16+00", "500.00 ft 10+00 to 11+00, 16+00 to 20+00"),
+    ("10+00 to 20+00 within 19+00 to 25+00", "100.00 ft 19+00 to 20+00"),
+    (
+      "(10+00 to 20+00) + (19+00 to 25+00)",
+      "4: both ranges include 19+00 to 20+00, which would be counted twice",
+    ),
+    (
+      "(10+00 to 20+00) - (19+00 to 25+00)",
+      "4: a range can only be added to a range. Use `except`, length() or parentheses",
+    ),
+    (
+      "(10+00 to 20+00 except 11+00 to 16+00) + 5 ft",
+      "4: a range can only be added to a range. Use `except`, length() or parentheses",
+    ),
+    ("10+00 to 20+00 except 5 ft", "4: expected a range, but this is a length"),
+  ])
+}
 
 // A line that's added to this is line 4.
 const loops = """
