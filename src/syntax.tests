@@ -95,6 +95,30 @@ test "each mistake in a line is explained" {
   expect reading("print {each("(", "-").repeat(300)}") == "this nests too deeply"
 }
 
+test "a slip is marked where it's written, and the first mistake in a line is the one reported" {
+  for (value, marked) in [
+    ("a * 1/2 in + b", "1/2 in"),
+    ("1.2.3/2 in", "1.2.3/2 in"),
+    ("a * 1,200 ft", "1,200"),
+    ("round_up(1,2+00)", "1,2+00"),
+    ("a * 12 ft -6 in / 2", "12 ft -6 in"),
+    ("1.2.3 ft-6 in", "1.2.3"),
+    ("12 ft-1.2.3 in", "1.2.3"),
+    ("a + b except 1,200", "a + b"),
+    ("a except b + c", "b + c"),
+    ("a except b + 1,200", "1,200"),
+  ] {
+    line = "print {value}"
+    _ = parse([copy line]) catch e {
+      mark = e.found[0].mark
+      expect line[mark.start..mark.end] == marked
+      continue
+    }
+
+    panic("{line} was accepted")
+  }
+}
+
 test "nothing on a line is ignored" {
   line = each(
     "road 0+00 to 9+00 in ft",

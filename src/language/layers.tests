@@ -167,3 +167,41 @@ test "neither end of a depth's taper is negative" {
     ("10+00 to 11+00 width 1 ft to -1 ft depth 1 in of surface", "7: a width can't be negative"),
   ])
 }
+
+test "one named taper serves as a width and as a depth, along ranges that join at a break" {
+  file = """
+    {route}
+    material base: 135 lb/ft3
+    let grow = 0 ft to 1 ft
+    let run = (15+00 to 19+00) + (10+00 to 12+00)
+    print "Run" run
+    print "Sliver" run width grow as ft2
+    print "Ramp" run width 10 ft depth grow of base as ft3
+    print "Both" run width grow depth grow of base as ft3
+    print "Tip" run width grow depth grow of base within 10+00 to 16+00 as ft3
+    """
+  expect report_of(file) == [
+    "Run           600.00  ft   10+00 to 19+00",
+    "Sliver        300.00  ft2",
+    "Ramp: base  3,000.00  ft3  10+00 to 19+00",
+    "Both: base    200.00  ft3  10+00 to 19+00",
+    "Tip: base      25.00  ft3  10+00 to 16+00",
+  ]
+}
+
+test "a taper's negative end is called a depth only if that taper is what follows `depth`" {
+  for (depths, word) in [
+    ("(0 in to -1 in)", "depth"),
+    ("((0 in to -1 in))", "depth"),
+    ("0 in to -1 in to 1 in", "depth"),
+    ("(0 in to -1 in) * 2", "width"),
+    ("(0 in to -1 in) to 1 in", "width"),
+    ("1 in to (0 in to -1 in)", "width"),
+    ("area(10+00 to 11+00 width 0 ft to -1 ft) / 1 mi", "width"),
+  ] {
+    expect printed(job, "lane depth {depths} of surface") == "7: a {word} can't be negative"
+  }
+
+  expect outcome("{job}\nlet grow = 0 in to -1 in\nprint lane depth grow of surface")
+    == "7: a width can't be negative"
+}

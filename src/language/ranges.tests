@@ -128,8 +128,9 @@ test "a range runs backward if all of its end's places are behind its start" {
     "28+50 after mill to 29+50 before mill",
     "31+00 to 20+00",
   )
-  expect printed(route, expression)
-    == "4: this range runs backward: its end comes first along the road"
+  backward = "this range runs backward: its end comes first along the road"
+  expect printed(route, expression) == "4: {backward}"
+  expect outcome("{route}\nlet stop = 20+00\nprint 31+00 to stop") == "5: {backward}"
 }
 
 test "an end isn't guessed at if two of its places are still to come" {

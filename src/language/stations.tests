@@ -1,5 +1,5 @@
 // The road's line, and arithmetic on its stations.
-import ../helpers { expect_all, outcome, route }
+import ../helpers { expect_all, outcome, report_of, route }
 
 test "a file has one road, whose breaks apply to the lines above them too" {
   expect outcome("") == "1: the file has to declare its road, as in `road 0+00 to 50+00 in ft`"
@@ -34,4 +34,25 @@ test "a moved station lands on the nearest millionth, and a tie goes the longer 
     ("11+00 - 100 ft", "10+00"),
   ])
   expect outcome("road 0+000 to 1+000 in m\nprint \"\" 0+100 + 1 ft") == "0+100.3048"
+}
+
+test "negative stations and amounts are printed in columns, with a station's qualifiers last" {
+  file = """
+    road -5+00 to 5+00 in ft
+    break yard: -1+00 back = -3+00 ahead
+    print "Moved" -4+00 + 350 ft
+    print "At the break" end(-5+00 to -1+00 before yard)
+    print "Distance" 5+00 - -5+00
+    print "Tie" 1 ft / 8
+    print "Credit" -1 ft / 8
+    print round_up(-7 ton, 5 ton) places 0
+    """
+  expect report_of(file) == [
+    "Moved                       -2+50       after yard",
+    "At the break                -3+00       after yard",
+    "Distance                 1,200.00  ft",
+    "Tie                          0.13  ft",
+    "Credit                      -0.13  ft",
+    "round_up(-7 ton, 5 ton)        -5  ton",
+  ]
 }

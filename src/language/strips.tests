@@ -30,5 +30,9 @@ test "widths that make no sense are refused" {
       "10+00 to 20+00 except 11+00 to 16+00 width 0 ft to 9 ft",
       "4: a taper needs an unbroken range. Taper the whole of it, and then use `except`",
     ),
+    (
+      "40+00 to 50+00 except 44+00 to 46+00 width 0 ft to 12 ft",
+      "4: a taper needs an unbroken range. Taper the whole of it, and then use `except`",
+    ),
   ])
 }
