@@ -18,7 +18,7 @@ pub type Value =
   | quantity(Quantity)
   | place(Position)
   | range(Range)
-  | widths(first: Ratio, last: Ratio)  // Such as `0 ft to 12 ft`, in meters. They may be depths.
+  | taper(first: Ratio, last: Ratio)  // Two widths or depths, such as `0 ft to 12 ft`, in meters.
   | strip(Strip)
   | material(Material)
   // A strip and its depths, in meters. The parser sees to it that an `of` makes this a layer next.
@@ -30,7 +30,7 @@ pub fn Value.describe(self) -> Text {
     :quantity(amount) => amount.dimension.describe()
     :place(_) => "a station"
     :range(_) => "a range"
-    :widths(_, _) => "a pair of widths"
+    :taper(_, _) => "a pair of widths"
     :strip(_) => "a strip"
     :material(_) => "a material"
     :course(_, _, _) => "a strip with a depth"
@@ -170,7 +170,7 @@ pub spec fn Scope.measures(self, amount: Quantity, value: Value) -> Bool {
     :strip(surface) => amount.dimension == quantity.area
       and if surface.area() returns in_ticks { amount.amount.is_product_of(in_ticks, @tick.amount) }
     :material(mix) => amount.dimension == quantity.density and identical(amount.amount, mix.density)
-    :place(_) | :widths(_, _) | :course(_, _, _) | :layers(_) => false
+    :place(_) | :taper(_, _) | :course(_, _, _) | :layers(_) => false
   }
 }
 
@@ -184,7 +184,7 @@ fn Scope.quantity_of(self, operand: Operand) -> Quantity {
     :strip(surface) => @area(surface)
     :material(mix) => mix.as_quantity()
     :layers(_) => fail operand.mark.mistake("layers aren't a quantity: use volume() or weight()")
-    :place(_) | :widths(_, _) | :course(_, _, _) => fail operand.is_not("a quantity")
+    :place(_) | :taper(_, _) | :course(_, _, _) => fail operand.is_not("a quantity")
   }
 }
 
@@ -193,19 +193,20 @@ fn length_of(operand: Operand) -> Quantity {
   fail operand.is_not("a length")
 }
 
-spec fn is_width(width: Quantity) -> Bool {
-  width.dimension == quantity.length and width.amount.top() >= 0
+// Whether a quantity can be a size, which is a width or a depth.
+spec fn is_size(size: Quantity) -> Bool {
+  size.dimension == quantity.length and size.amount.top() >= 0
 }
 
 // What a length is being used as. The rules are the same for both, and only the message differs.
 pub type Role = width | depth
 
-fn width_of(operand: Operand, role: Role = :width) -> Ratio {
-  claim succeeds == (operand.value is :quantity(given) and is_width(given))
+fn size_of(operand: Operand, role: Role = :width) -> Ratio {
+  claim succeeds == (operand.value is :quantity(given) and is_size(given))
 
-  width = length_of(operand).amount
-  if width.sign() < 0 { fail operand.mark.mistake("a {role.name} can't be negative") }
-  width
+  size = length_of(operand).amount
+  if size.sign() < 0 { fail operand.mark.mistake("a {role.name} can't be negative") }
+  size
 }
 
 fn place_of(operand: Operand) -> Position {
@@ -303,8 +304,8 @@ fn range_between(left: Operand, right: Operand, mark: Mark) -> Range {
 
 fn strip_along(left: Operand, right: Operand) -> Strip {
   along = range_of(left)
-  :widths(first, last) = right.value else {
-    width = width_of(right)
+  :taper(first, last) = right.value else {
+    width = size_of(right)
     return Strip.new(along, width, width)
   }
 
@@ -327,8 +328,8 @@ fn strip_along(left: Operand, right: Operand) -> Strip {
 
 fn course_on(left: Operand, right: Operand) -> Value {
   surface = strip_of(left)
-  :widths(first, last) = right.value else {
-    depth = width_of(right, :depth)
+  :taper(first, last) = right.value else {
+    depth = size_of(right, :depth)
     return :course(surface, depth, depth)
   }
 
@@ -485,17 +486,17 @@ fn Scope.apply(
   claim if succeeds
       and operator is :to
       and (left.value, right.value) is (:quantity(a), :quantity(b)) {
-    is_width(a)
-      and is_width(b)
-      and result.value is :widths(first, last)
+    is_size(a)
+      and is_size(b)
+      and result.value is :taper(first, last)
       and identical((first, last), (a.amount, b.amount))
   }
 
   claim if succeeds and operator is :width {
     left.value is :range(along) and result.value is :strip(laid) and match right.value {
       :quantity(width) =>
-        is_width(width) and identical(laid, Strip.new(along, width.amount, width.amount))
-      :widths(first, last) => identical(laid, Strip.new(along, first, last))
+        is_size(width) and identical(laid, Strip.new(along, width.amount, width.amount))
+      :taper(first, last) => identical(laid, Strip.new(along, first, last))
       else => false
     }
   }
@@ -508,8 +509,8 @@ fn Scope.apply(
 
   claim if operator is :width and left.value is :range(along) {
     match right.value {
-      :widths(_, _) => succeeds == (along.spans.size <= 1 and not left.is_bare_cut)
-      :quantity(width) => succeeds == is_width(width)
+      :taper(_, _) => succeeds == (along.spans.size <= 1 and not left.is_bare_cut)
+      :quantity(width) => succeeds == is_size(width)
       else => fails
     }
   }
@@ -519,8 +520,8 @@ fn Scope.apply(
       and left.value is :strip(surface)
       and surface.covered() returns along {
     match right.value {
-      :widths(_, _) => succeeds == (along.spans.size <= 1 and not left.is_bare_cut)
-      :quantity(depth) => succeeds == is_width(depth)
+      :taper(_, _) => succeeds == (along.spans.size <= 1 and not left.is_bare_cut)
+      :quantity(depth) => succeeds == is_size(depth)
       else => fails
     }
   }
@@ -531,7 +532,7 @@ fn Scope.apply(
       and identical(on, surface)
       and match right.value {
         :quantity(depth) => identical((first, last), (depth.amount, depth.amount))
-        :widths(near, far) => identical((first, last), (near, far))
+        :taper(near, far) => identical((first, last), (near, far))
         else => false
       }
   }
@@ -568,7 +569,7 @@ fn Scope.apply(
     :within => within(left, right)
     :except => except(left, right)
     :to if left.value is :quantity(_) and right.value is :quantity(_) =>
-      :widths(width_of(left, role), width_of(right, role))
+      :taper(size_of(left, role), size_of(right, role))
     :to => :range(range_between(left, right, mark))
     :plus => @sum(left, right, mark)
     :minus => @difference(left, right, mark)

@@ -26,20 +26,20 @@ pub fn Measure.dimension(self) -> Dimension {
 }
 
 // What's left of one layer on one taper after any cuts, which change neither its width nor its
-// depth. A depth changes along the road just as a width does, so it's a Taper too.
+// depth.
 data Slab { width: Frozen<Taper>, depth: Frozen<Taper>, material: Frozen<Material>, kept: Range }
 
 // The prismoidal formula: a volume is its length times the two end sections and four times the
 // middle one, over 6.
 spec fn Slab.volume_top(self, from: Int, to: Int) -> Int {
-  near = @width.width_top(from) * @depth.width_top(from)
-  far = @width.width_top(to) * @depth.width_top(to)
-  four_middles = (@width.width_top(from) + @width.width_top(to))
-    * (@depth.width_top(from) + @depth.width_top(to))
+  near = @width.size_top(from) * @depth.size_top(from)
+  far = @width.size_top(to) * @depth.size_top(to)
+  four_middles =
+    (@width.size_top(from) + @width.size_top(to)) * (@depth.size_top(from) + @depth.size_top(to))
   (to - from) * (near + four_middles + far)
 }
 
-spec fn Slab.volume_bottom(self) -> Int { 6 * @width.width_bottom() * @depth.width_bottom() }
+spec fn Slab.volume_bottom(self) -> Int { 6 * @width.size_bottom() * @depth.size_bottom() }
 
 // The volume or the weight between two places is top / bottom.
 spec fn Slab.top(self, from: Int, to: Int, measure: Measure) -> Int {
@@ -129,7 +129,7 @@ pub fn Layers.new(on: Strip, first_depth: Ratio, last_depth: Ratio, of: Material
     result.slabs.size == on.pieces.size and every i, slab in result.slabs {
       identical((slab.width, slab.kept), (on.pieces[i].taper, on.pieces[i].kept))
         and slab.depth.span == ends
-        and identical((slab.depth.first_width, slab.depth.last_width), (first_depth, last_depth))
+        and identical((slab.depth.first, slab.depth.last), (first_depth, last_depth))
         and slab.material.line == of.line
         and identical(slab.material.density, of.density)
     }
@@ -138,7 +138,7 @@ pub fn Layers.new(on: Strip, first_depth: Ratio, last_depth: Ratio, of: Material
   }
 
   span = on.covered().bounds() else return Layers { slabs: [] }
-  depth = Frozen.of(Taper { span, first_width: first_depth, last_width: last_depth })
+  depth = Frozen.of(Taper { span, first: first_depth, last: last_depth })
   material = Frozen.of(of)
   slabs = on.pieces.map(piece => Frozen.of(Slab {
     width: piece.taper,

@@ -149,7 +149,7 @@ fn rows_for(scope: Scope, print: Print) -> List<Row> {
     :material(mix) => quantity_row(scope, print, mix.as_quantity())
     :layers(laid) => return material_rows(scope, print, laid, [range.between(0, max_ticks)])
     :course(_, _, _) => panic("a depth is followed by `of`")
-    :widths(_, _) => fail print.value.mark.mistake(
+    :taper(_, _) => fail print.value.mark.mistake(
       "these widths need a range, as in `1+00 to 2+00 width 0 ft to 12 ft`"
     )
     :place(position) => {

@@ -6,50 +6,51 @@ import ./road { Position, max_ticks }
 
 part proofs/strip
 
-// A width that changes evenly from one end of a span to the other. It may stay the same.
-pub data Taper { span: Span, first_width: Ratio, last_width: Ratio }
+// A size, which is a width or a depth, that changes evenly from one end of a span to the other. It
+// may stay the same.
+pub data Taper { span: Span, first: Ratio, last: Ratio }
 
-// The width at a place is width_top / width_bottom: each end's width, weighted by how near it is.
-pub spec fn Taper.width_top(self, at: Int) -> Int {
-  @first_width.top() * @last_width.bottom() * (@span.to - at)
-    + @last_width.top() * @first_width.bottom() * (at - @span.from)
+// The size at a place is size_top / size_bottom: each end's size, weighted by how near it is.
+pub spec fn Taper.size_top(self, at: Int) -> Int {
+  @first.top() * @last.bottom() * (@span.to - at)
+    + @last.top() * @first.bottom() * (at - @span.from)
 }
 
-pub spec fn Taper.width_bottom(self) -> Int {
-  @first_width.bottom() * @last_width.bottom() * (@span.to - @span.from)
+pub spec fn Taper.size_bottom(self) -> Int {
+  @first.bottom() * @last.bottom() * (@span.to - @span.from)
 }
 
 pub fn Taper.numerator_at(self, at: Position) -> Integer {
-  claim result.value() == @width_top(at)
+  claim result.value() == @size_top(at)
 
-  first = @first_width.numerator.mul(@last_width.denominator)
-  last = @last_width.numerator.mul(@first_width.denominator)
+  first = @first.numerator.mul(@last.denominator)
+  last = @last.numerator.mul(@first.denominator)
   first.mul_int(@span.to - at).add(last.mul_int(at - @span.from))
 }
 
 pub fn Taper.denominator(self) -> Integer {
-  claim result.value() == @width_bottom()
+  claim result.value() == @size_bottom()
 
-  @first_width.denominator.mul(@last_width.denominator).mul_int(@span.to - @span.from)
+  @first.denominator.mul(@last.denominator).mul_int(@span.to - @span.from)
 }
 
 // A trapezoid's area is its length times the sum of the widths at its ends, over 2.
 pub spec fn Taper.area_top(self, part: Span) -> Int {
-  (part.to - part.from) * (@width_top(part.from) + @width_top(part.to))
+  (part.to - part.from) * (@size_top(part.from) + @size_top(part.to))
 }
 
 // Returns the area of a part of the taper, as its width times its length in ticks.
 pub fn Taper.area(self, part: Span) -> Ratio {
-  claim result.equals(@area_top(part), 2 * @width_bottom())
+  claim result.equals(@area_top(part), 2 * @size_bottom())
 
-  first = @first_width.numerator.mul(@last_width.denominator)
-  last = @last_width.numerator.mul(@first_width.denominator)
+  first = @first.numerator.mul(@last.denominator)
+  last = @last.numerator.mul(@first.denominator)
   twice_middle = part.from + part.to
   twice_middle_width =
     first.mul_int(2 * @span.to - twice_middle).add(last.mul_int(twice_middle - 2 * @span.from))
   Ratio.new(
     twice_middle_width.mul_int(part.to - part.from),
-    @first_width.denominator.mul(@last_width.denominator).mul_int(2 * (@span.to - @span.from)),
+    @first.denominator.mul(@last.denominator).mul_int(2 * (@span.to - @span.from)),
   )
 }
 
@@ -68,7 +69,7 @@ pub proof fn splitting_keeps_the_area(taper: Taper, left: Span, right: Span, who
       and taper.area(right) returns second
       and taper.area(whole) returns total
       and first.plus(second) returns sum {
-    spec bottom = 2 * taper.width_bottom()
+    spec bottom = 2 * taper.size_bottom()
 
     // All three areas have that bottom, so it's enough that their tops add up.
     prove taper.area_top(left) + taper.area_top(right) == taper.area_top(whole)
@@ -88,14 +89,14 @@ pub type Strip { pub readonly pieces: List<Frozen<Piece>> }
 pub spec data Scale { bottom: Int }
 
 pub spec fn Taper.suits(self, scale: Scale) -> Bool {
-  scale.bottom > 0 and scale.bottom == @factor(scale) * 2 * @width_bottom()
+  scale.bottom > 0 and scale.bottom == @factor(scale) * 2 * @size_bottom()
 }
 
-spec fn Taper.factor(self, scale: Scale) -> Int { scale.bottom / (2 * @width_bottom()) }
+spec fn Taper.factor(self, scale: Scale) -> Int { scale.bottom / (2 * @size_bottom()) }
 
 // The area of the one tick of a taper that begins at `tick`, times the scale.
 pub spec fn Taper.paved(self, tick: Int, scale: Scale) -> Int {
-  @factor(scale) * (@width_top(tick) + @width_top(tick + 1))
+  @factor(scale) * (@size_top(tick) + @size_top(tick + 1))
 }
 
 spec fn Piece.paved(self, tick: Int, scale: Scale) -> Int {
@@ -121,7 +122,7 @@ pub fn Strip.new(along: Range, first_width: Ratio, last_width: Ratio) -> Strip {
   claim every scale: Scale {
     every tick: Int {
       result.paved(tick, scale) == along.spans.sum(span => if span.from <= tick < span.to {
-        Taper { span, first_width, last_width }.paved(tick, scale)
+        Taper { span, first: first_width, last: last_width }.paved(tick, scale)
       } else {
         0
       })
@@ -129,7 +130,7 @@ pub fn Strip.new(along: Range, first_width: Ratio, last_width: Ratio) -> Strip {
   }
 
   pieces = along.spans.map(span => Frozen.of(Piece {
-    taper: Frozen.of(Taper { span, first_width, last_width }),
+    taper: Frozen.of(Taper { span, first: first_width, last: last_width }),
     kept: range.between(span.from, span.to),
   }))
 

@@ -26,7 +26,7 @@ proof fn one_more_span(
 ) {
   require 0 <= at < spans.size, taper.suits(scale)
   require total.equals(earlier + taper.paved_along(spans[..at], scale), scale.bottom)
-  require area.equals(taper.area_top(spans[at]), 2 * taper.width_bottom())
+  require area.equals(taper.area_top(spans[at]), 2 * taper.size_bottom())
   require next.is_sum_of(total, area)
 
   claim next.equals(earlier + taper.paved_along(spans[..at + 1], scale), scale.bottom)
@@ -48,7 +48,7 @@ proof fn ticks_make_a_trapezoid(taper: Taper, from: Int, to: Int, scale: Scale) 
   decreases to - from
 
   claim range_list(from, to).sum(tick => taper.paved(tick, scale))
-    == taper.factor(scale) * ((to - from) * (taper.width_top(from) + taper.width_top(to)))
+    == taper.factor(scale) * ((to - from) * (taper.size_top(from) + taper.size_top(to)))
 
   if from < to { ticks_make_a_trapezoid(taper, from, to - 1, scale) }
 }
@@ -87,7 +87,7 @@ proof fn by_pieces_or_ticks(pieces: [Frozen<Piece>], scale: Scale) {
 // Every strip has a scale that suits it: the product of its tapers' denominators.
 spec fn common_scale(pieces: [Frozen<Piece>]) -> Scale {
   last = pieces.last() else return Scale { bottom: 1 }
-  Scale { bottom: common_scale(pieces[..pieces.size - 1]).bottom * (2 * last.taper.width_bottom()) }
+  Scale { bottom: common_scale(pieces[..pieces.size - 1]).bottom * (2 * last.taper.size_bottom()) }
 }
 
 proof fn common_scale_suits(pieces: [Frozen<Piece>]) {
@@ -98,7 +98,7 @@ proof fn common_scale_suits(pieces: [Frozen<Piece>]) {
 
   if pieces.last() is some(last) {
     spec earlier = pieces[..pieces.size - 1]
-    spec bottom = 2 * last.taper.width_bottom()
+    spec bottom = 2 * last.taper.size_bottom()
     common_scale_suits(earlier)
     a_multiple_suits(last.taper, common_scale(earlier).bottom, common_scale(pieces))
     prove every piece in earlier { piece.taper.suits(common_scale(pieces)) } by {
@@ -112,7 +112,7 @@ proof fn common_scale_suits(pieces: [Frozen<Piece>]) {
 }
 
 proof fn a_multiple_suits(taper: Taper, factor: Int, scale: Scale) {
-  require scale.bottom > 0, scale.bottom == factor * (2 * taper.width_bottom())
+  require scale.bottom > 0, scale.bottom == factor * (2 * taper.size_bottom())
 
   claim taper.suits(scale)
 }
@@ -152,8 +152,8 @@ proof fn whole_tapers(
   require pieces.size == spans.size
   require every i, piece in pieces {
     piece.taper.suits(scale)
-      and identical(piece.taper.first_width, first)
-      and identical(piece.taper.last_width, last)
+      and identical(piece.taper.first, first)
+      and identical(piece.taper.last, last)
       and piece.taper.span == spans[i]
       and piece.kept.spans == [spans[i]]
   }
@@ -179,8 +179,8 @@ proof fn whole_tapers(
 proof fn whole_taper(taper: Taper, scale: Scale) {
   require taper.suits(scale)
 
-  spec first = taper.first_width
-  spec last = taper.last_width
+  spec first = taper.first
+  spec last = taper.last
   claim taper.paved_in(taper.span, scale) * (2 * first.bottom() * last.bottom())
     == (taper.span.to - taper.span.from)
       * (first.top() * last.bottom() + last.top() * first.bottom()) * scale.bottom
