@@ -39,12 +39,7 @@ pub fn Value.describe(self) -> Text {
 }
 
 // A value, and the part of the line that it came from.
-data Operand {
-  value: Value,
-  mark: Mark,
-  // It comes straight from a cut, or from a cut and a `width`, with no parentheses or name.
-  is_bare_cut: Bool = false,
-}
+data Operand { value: Value, mark: Mark }
 
 fn Operand.is_not(self, wanted: Str) -> Mistake {
   @mark.mistake("expected {wanted}, but this is {@value.describe()}")
@@ -302,7 +297,7 @@ fn range_between(left: Operand, right: Operand, mark: Mark) -> Range {
   range.between(from, to)
 }
 
-fn strip_along(left: Operand, right: Operand) -> Strip {
+fn strip_along(left: Operand, right: Operand, follows_cut: Bool) -> Strip {
   along = range_of(left)
   :taper(first, last) = right.value else {
     width = size_of(right)
@@ -317,7 +312,7 @@ fn strip_along(left: Operand, right: Operand) -> Strip {
   }
 
   // The taper could be meant for the whole range, or for what the cut leaves of it.
-  if left.is_bare_cut {
+  if follows_cut {
     fail left.mark.mistake(
       "a taper after a cut could be read two ways: taper first and cut afterward, or put the cut range in parentheses to taper what's left"
     )
@@ -326,7 +321,7 @@ fn strip_along(left: Operand, right: Operand) -> Strip {
   Strip.new(along, first, last)
 }
 
-fn course_on(left: Operand, right: Operand) -> Value {
+fn course_on(left: Operand, right: Operand, follows_cut: Bool) -> Value {
   surface = strip_of(left)
   :taper(first, last) = right.value else {
     depth = size_of(right, :depth)
@@ -340,7 +335,7 @@ fn course_on(left: Operand, right: Operand) -> Value {
     )
   }
 
-  if left.is_bare_cut {
+  if follows_cut {
     fail left.mark.mistake(
       "a taper after a cut could be read two ways: taper first and cut afterward, or put the cut strip in parentheses to taper what's left"
     )
@@ -428,13 +423,8 @@ fn Scope.difference(self, left: Operand, right: Operand, mark: Mark) -> Value {
   }
 }
 
-fn Scope.apply(
-  self,
-  operator: Operator,
-  left: Operand,
-  right: Operand,
-  role: Role = :width,
-) -> Operand {
+fn Scope.apply(self, step: Step, left: Operand, right: Operand, role: Role = :width) -> Operand {
+  spec operator = step.operator
   claim if operator is :to and (left.value, right.value) is (:place(from), :place(to)) {
     succeeds == (from <= to)
       and if succeeds {
@@ -502,14 +492,9 @@ fn Scope.apply(
   }
 
   // A taper is refused just on a broken range, or straight after a cut. A constant width isn't.
-  claim if succeeds {
-    result.is_bare_cut
-      == if operator is :width { left.is_bare_cut } else { operator is :within | :except }
-  }
-
   claim if operator is :width and left.value is :range(along) {
     match right.value {
-      :taper(_, _) => succeeds == (along.spans.size <= 1 and not left.is_bare_cut)
+      :taper(_, _) => succeeds == (along.spans.size <= 1 and not step.follows_cut)
       :quantity(width) => succeeds == is_size(width)
       else => fails
     }
@@ -520,7 +505,7 @@ fn Scope.apply(
       and left.value is :strip(surface)
       and surface.covered() returns along {
     match right.value {
-      :taper(_, _) => succeeds == (along.spans.size <= 1 and not left.is_bare_cut)
+      :taper(_, _) => succeeds == (along.spans.size <= 1 and not step.follows_cut)
       :quantity(depth) => succeeds == is_size(depth)
       else => fails
     }
@@ -562,9 +547,9 @@ fn Scope.apply(
   }
 
   mark = left.mark.through(right.mark)
-  value: Value = match operator {
-    :width => :strip(strip_along(left, right))
-    :depth => course_on(left, right)
+  value: Value = match step.operator {
+    :width => :strip(strip_along(left, right, step.follows_cut))
+    :depth => course_on(left, right, step.follows_cut)
     :of => :layers(of(left, right))
     :within => within(left, right)
     :except => except(left, right)
@@ -579,14 +564,21 @@ fn Scope.apply(
     fail explain(e, mark)
   }
 
-  is_bare_cut = operator is :within | :except or (operator is :width and left.is_bare_cut)
-  Operand { value, mark, is_bare_cut }
+  Operand { value, mark }
 }
 
 // `X within R` and `X except R` add up to X, whether that's a range or a strip.
-pub proof fn a_cut_keeps_the_total(scope: Scope, whole: Operand, cut: Operand) {
-  claim if scope.apply(:within, whole, cut) returns inside
-      and scope.apply(:except, whole, cut) returns outside
+pub proof fn a_cut_keeps_the_total(
+  scope: Scope,
+  keep: Step,
+  drop: Step,
+  whole: Operand,
+  cut: Operand,
+) {
+  require keep.operator is :within, drop.operator is :except
+
+  claim if scope.apply(keep, whole, cut) returns inside
+      and scope.apply(drop, whole, cut) returns outside
       and scope.quantity_of(whole) returns total
       and scope.quantity_of(inside) returns first
       and scope.quantity_of(outside) returns second {
@@ -598,16 +590,18 @@ pub proof fn a_cut_keeps_the_total(scope: Scope, whole: Operand, cut: Operand) {
     if whole.value is :strip(surface) { strip.cutting_keeps_the_area(surface, part) }
   }
 
-  if scope.apply(:within, whole, cut) returns inside
-      and scope.apply(:except, whole, cut) returns outside {
+  if scope.apply(keep, whole, cut) returns inside
+      and scope.apply(drop, whole, cut) returns outside {
     lengths_add(scope, whole, inside, outside)
     areas_add(scope, whole, inside, outside)
   }
 }
 
 // `A + B` is the sum of A and B, whether they're ranges, strips or quantities.
-pub proof fn a_join_keeps_the_total(scope: Scope, one: Operand, other: Operand) {
-  claim if scope.apply(:plus, one, other) returns both
+pub proof fn a_join_keeps_the_total(scope: Scope, plus: Step, one: Operand, other: Operand) {
+  require plus.operator is :plus
+
+  claim if scope.apply(plus, one, other) returns both
       and scope.quantity_of(both) returns total
       and scope.quantity_of(one) returns first
       and scope.quantity_of(other) returns second {
@@ -615,7 +609,7 @@ pub proof fn a_join_keeps_the_total(scope: Scope, one: Operand, other: Operand) 
   }
 
   if (one.value, other.value) is (:strip(a), :strip(b)) { strip.joining_keeps_the_area(a, b) }
-  if scope.apply(:plus, one, other) returns both {
+  if scope.apply(plus, one, other) returns both {
     lengths_add(scope, both, one, other)
     areas_add(scope, both, one, other)
   }
@@ -689,7 +683,6 @@ fn Scope.look_up(self, name: Str, mark: Mark) -> Value {
 fn Scope.operand(self, expression: Expression, role: Role = :width) -> Operand {
   claim if succeeds { nothing_was_wrong() }
   claim if fails AlreadyReported(_) { @has_faulty_name() }
-  claim if succeeds { not result.is_bare_cut }
   claim before units.compound(unit) { not has_two_sizes(@alignment.declared.system, unit) }
 
   Operand { value: @evaluate(expression, role), mark: expression.mark }
@@ -745,7 +738,7 @@ pub fn Scope.evaluate(self, expression: Expression, role: Role = :width) -> Valu
       for step in steps {
         its_role: Role = if step.operator is :depth { :depth } else { :width }
         end = @range_end(so_far, step)
-        so_far = @apply(step.operator, so_far, end else @operand(step.operand, its_role), role)
+        so_far = @apply(step, so_far, end else @operand(step.operand, its_role), role)
       }
 
       so_far.value

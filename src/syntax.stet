@@ -15,7 +15,8 @@ pub fn StationLiteral.text(self) -> Text { @notation.write(@station) }
 // A station, and the breaks that it's said to lie after and before.
 pub data QualifiedStation { literal: StationLiteral, after: Name?, before: Name? }
 
-pub data Expression { form: Form, mark: Mark }
+// Parentheses leave the form as it is, but they settle what could otherwise be read two ways.
+pub data Expression { form: Form, mark: Mark, is_in_parentheses: Bool = false }
 
 pub type Form =
   | number(Ratio, unit: Name?)
@@ -28,7 +29,24 @@ pub type Form =
   // A list and not a tree, so that a long sum doesn't nest deeply.
   | chain(Expression, List<Step>)
 
-pub data Step { operator: Operator, operand: Expression }
+pub data Step {
+  operator: Operator,
+  operand: Expression,
+  // The steps before it end with a cut, or with a cut and then `width`. A cut that's in parentheses
+  // or named belongs to another chain, so it doesn't count.
+  follows_cut: Bool,
+}
+
+spec fn ends_with_cut(steps: [Step]) -> Bool {
+  last = steps.last() else return false
+  if last.operator is :width { return ends_with_cut(steps[..steps.size - 1]) }
+  last.operator is :within | :except
+}
+
+// Whether each step of a chain is right about what it follows.
+spec fn tracks_cuts(steps: [Step]) -> Bool {
+  every i, step in steps { step.follows_cut == ends_with_cut(steps[..i]) }
+}
 
 // Operators of a higher level bind more tightly, and those of one level go from left to right.
 pub table Operator | text: Str | level: Int {
@@ -230,6 +248,7 @@ fn Parser.operand(edit self) -> Expression {
   max_depth 200
 
   claim if succeeds { Mark.mistake never called }
+  claim if succeeds and result.form is :chain(_, steps) { tracks_cuts(steps) }
 
   first = @peek().mark
   form: Form = if @is_at_station() {
@@ -239,7 +258,7 @@ fn Parser.operand(edit self) -> Expression {
   } else if @eat("(") {
     inner = @expression()
     @insist_on(")")
-    inner.form
+    return Expression { form: inner.form, mark: @since(first), is_in_parentheses: true }
   } else if @peek().kind is :number {
     @number()
   } else {
@@ -256,22 +275,25 @@ fn Parser.operand(edit self) -> Expression {
 
 // Whether this is a sum with no parentheses around it.
 fn Expression.is_bare_sum(self) -> Bool {
-  @form is :chain(first, steps) and steps[0].operator is :plus and first.mark.start == @mark.start
+  not @is_in_parentheses and @form is :chain(_, steps) and steps[0].operator is :plus
 }
 
 // Returns the station if that's all there is, with no parentheses around it.
 pub fn Expression.bare_station(self) -> QualifiedStation? {
-  if @form is :station(place) and place.literal.mark.start == @mark.start { place } else { none }
+  if not @is_in_parentheses and @form is :station(place) { place } else { none }
 }
 
 fn Parser.expression(edit self, level: Int = 0) -> Expression {
   claim if succeeds { Mark.mistake never called }
+  claim if succeeds and result.form is :chain(_, steps) { tracks_cuts(steps) }
 
   if level > highest_level { return @operand() }
 
   first = @expression(level + 1)
-  var steps = List<Step>()
+  var steps = List<Step>(), follows_cut = false
   loop {
+    invariant tracks_cuts(steps), follows_cut == ends_with_cut(steps)
+
     operator =
       Operator.all.first_where(one => one.level == level and one.text == @peek().text) else break
     @insist_on(operator.text)
@@ -297,7 +319,8 @@ fn Parser.expression(edit self, level: Int = 0) -> Expression {
       fail @expected("`of` and a material after the depth")
     }
 
-    steps.push(Step { operator, operand })
+    steps.push(Step { operator, operand, follows_cut })
+    follows_cut = operator is :within | :except or (operator is :width and follows_cut)
   }
 
   if steps.is_empty() { return first }
