@@ -2,6 +2,7 @@
 import ./notation { Notation }
 import ./ratio { Ratio }
 import ./road { Station }
+import ./slips
 import ./source { Mark, Mistake, Mistakes }
 import ./tokens { Token }
 import ./units { System }
@@ -100,6 +101,8 @@ type Parser { text: Str, tokens: List<Token>, at: Size = 0 }
 // Looks ahead without consuming anything. Past the line's end there are only `end` tokens.
 fn Parser.peek(self, ahead: Size = 0) -> read Token { @tokens[min(@at + ahead, @tokens.size - 1)] }
 
+fn Parser.rest(self) -> [Token] { @tokens[@at..] }
+
 fn Parser.advance(edit self) -> Token {
   @at += 1
   @tokens[@at - 1]
@@ -133,6 +136,10 @@ fn Parser.name(edit self, what: Str) -> Name {
 }
 
 // No value may have a unit's name, so a `/` that's followed by a unit is always part of the unit.
+pub fn continues_unit(rest: [Token]) -> Bool {
+  rest is [slash, word, ..] and slash.text == "/" and units.is_unit(word.text)
+}
+
 fn Parser.unit(edit self) -> Name {
   if not units.is_unit(@peek().text) {
     fail @expected("a unit such as ft, in, yd2, m3, ton or lb/ft3")
@@ -140,7 +147,7 @@ fn Parser.unit(edit self) -> Name {
 
   first = @advance()
   var text = copy first.text
-  while @peek().text == "/" and units.is_unit(@peek(1).text) {
+  while continues_unit(@rest()) {
     @insist_on("/")
     text.add("/{@advance().text}")
   }
@@ -148,38 +155,8 @@ fn Parser.unit(edit self) -> Name {
   Name { text, mark: @since(first.mark) }
 }
 
-// Plans write twelve and a half feet as `12 ft-6 in`. This looks back from a number in `in` that
-// has just been read.
-fn Parser.check_for_feet_and_inches(self) {
-  [feet, unit, dash, inches, _] = @tokens[..@at].last_items(5) else return
-  if feet.kind is not :number or unit.text != "ft" or dash.text != "-" { return }
-
-  if unit.mark.touches(dash.mark) or dash.mark.touches(inches.mark) {
-    fail @since(feet.mark).mistake(
-      "a dash between feet and inches could be read two ways: write `({feet.text} ft + {inches.text} in)` to add them, or `{feet.text} ft - {inches.text} in` to subtract"
-    )
-  }
-}
-
 fn Parser.number(edit self) -> Form {
-  // `area * 1/2 in` would divide by two inches, which is never what the writer meant.
-  if @peek(1).text == "/" and @peek(2).kind is :number and units.is_unit(@peek(3).text) {
-    fail @peek().mark
-      .through(@peek(3).mark)
-      .mistake("a fraction with a unit could be read two ways: write a decimal, as in 0.5 in")
-  }
-
-  // `round_up(area / 1,200 yd2)` would divide by 1, and take 200 yd2 for the step.
-  rest = @text[@peek().mark.end..]
-  has_comma = rest.starts_with(",") and rest.get(1) is some(byte) and byte.is_digit()
-  if has_comma and not @peek().text.has('.') {
-    fail @peek().mark
-      .through(@peek(2).mark)
-      .mistake(
-        "a comma between digits could be read two ways: write a number as 1200 or 2.5, or put a space after the comma"
-      )
-  }
-
+  slips.check_number(@rest())
   token = @advance()
   amount = ratio.parse(token.text) else fail token.mark.mistake("`{token.text}` isn't a number")
   next = @peek()
@@ -188,7 +165,6 @@ fn Parser.number(edit self) -> Form {
     or Operator.all.any(operator => operator.text == next.text)
   has_unit = next.text == "%" or (next.kind is :word and not continues)
   unit: Name? = if has_unit { @unit() } else { none }
-  if unit?.text == "in" { @check_for_feet_and_inches() }
   :number(amount, unit)
 }
 
@@ -273,14 +249,30 @@ fn Parser.operand(edit self) -> Expression {
   Expression { form, mark: @since(first) }
 }
 
-// Whether this is a sum with no parentheses around it.
-fn Expression.is_bare_sum(self) -> Bool {
-  not @is_in_parentheses and @form is :chain(_, steps) and steps[0].operator is :plus
-}
-
 // Returns the station if that's all there is, with no parentheses around it.
 pub fn Expression.bare_station(self) -> QualifiedStation? {
   if not @is_in_parentheses and @form is :station(place) { place } else { none }
+}
+
+fn Parser.peek_operator(self, level: Int) -> Operator? {
+  Operator.all.first_where(one => one.level == level and one.text == @peek().text)
+}
+
+// Reads an operator and what's on its right.
+fn Parser.step(edit self, operator: Operator, follows_cut: Bool) -> Step {
+  claim if succeeds { Mark.mistake never called }
+  claim if succeeds {
+    result.operator == operator and result.follows_cut == follows_cut
+  }
+
+  @insist_on(operator.text)
+  operand = @expression(operator.level + 1)
+  slips.check_right_side(operator, operand)
+  if operator is :depth and @peek().text != "of" {
+    fail @expected("`of` and a material after the depth")
+  }
+
+  Step { operator, operand, follows_cut }
 }
 
 fn Parser.expression(edit self, level: Int = 0) -> Expression {
@@ -290,40 +282,17 @@ fn Parser.expression(edit self, level: Int = 0) -> Expression {
   if level > highest_level { return @operand() }
 
   first = @expression(level + 1)
+  first_operator = @peek_operator(level) else return first
+  slips.check_left_side(first, first_operator)
+
   var steps = List<Step>(), follows_cut = false
-  loop {
+  while @peek_operator(level) is some(operator) {
     invariant tracks_cuts(steps), follows_cut == ends_with_cut(steps)
 
-    operator =
-      Operator.all.first_where(one => one.level == level and one.text == @peek().text) else break
-    @insist_on(operator.text)
-
-    // In `lane + ramp except bridge`, the cut could be meant for both or for the ramp alone. After
-    // the first step, the sum is only a part of what's on the left.
-    if operator is :within | :except | :of and steps.is_empty() and first.is_bare_sum() {
-      fail first.mark.mistake(
-        "a sum before `{operator.text}` could be read two ways: add parentheses"
-      )
-    }
-
-    operand = @expression(level + 1)
-
-    // In `main except bridge + ramp`, the ramp could be meant to be added or to be left out.
-    if operator is :within | :except and operand.is_bare_sum() {
-      fail operand.mark.mistake(
-        "a sum after `{operator.text}` could be read two ways: add parentheses"
-      )
-    }
-
-    if operator is :depth and @peek().text != "of" {
-      fail @expected("`of` and a material after the depth")
-    }
-
-    steps.push(Step { operator, operand, follows_cut })
+    steps.push(@step(operator, follows_cut))
     follows_cut = operator is :within | :except or (operator is :width and follows_cut)
   }
 
-  if steps.is_empty() { return first }
   Expression { mark: @since(first.mark), form: :chain(first, steps) }
 }
 

@@ -1,6 +1,7 @@
 // Splits a line into tokens.
 import scan
 import unicode
+import ./slips
 import ./source { Mark }
 
 pub type Kind = word | number | station | label | symbol | end
@@ -35,19 +36,6 @@ fn check_comment(text: Str, line: Size, start: Size) {
   }
 }
 
-// In `110#` or `110 #/yd2`, the `#` could mean pounds. The comment, if any, is from `start` on.
-fn check_for_pounds(last: Token, text: Str, start: Size) {
-  comment = text[start..]
-  if last.kind is not :number or not comment.starts_with("#") { return }
-
-  sign = Mark { ..last.mark, start, end: start + 1 }
-  if last.mark.touches(sign) or comment.starts_with("#/") {
-    fail sign.mistake(
-      "this `#` could be read two ways: write `lb` for pounds, or put a space on each side of the `#` to begin a comment"
-    )
-  }
-}
-
 // The last token is always an `end`, which stands where the line or its comment-free part ends.
 pub fn split(text: Str, line: Size) -> List<Token> {
   var input = scan.new(text), tokens = List<Token>()
@@ -55,7 +43,7 @@ pub fn split(text: Str, line: Size) -> List<Token> {
     input.skip_while(blanks)
     start = input.offset()
     if input.is_at_end() or input.rest.starts_with("#") {
-      if tokens.last() is some(last) { check_for_pounds(last, text, start) }
+      if tokens.last() is some(last) { slips.check_for_pounds(last, text, start) }
       check_comment(text, line, start)
       tokens.push(Token { kind: :end, text: "", mark: Mark { line, start, end: start } })
       return tokens
