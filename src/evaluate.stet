@@ -38,6 +38,21 @@ pub fn Value.describe(self) -> Text {
   }
 }
 
+// Whether this is a range, a strip or layers, which can be cut and scheduled.
+pub fn Value.lies_along_road(self) -> Bool { self is :range(_) | :strip(_) | :layers(_) }
+
+// Returns the road that the value lies along.
+pub fn Value.covered(self) -> Range {
+  require @lies_along_road()
+
+  match self {
+    :range(whole) => whole
+    :strip(whole) => whole.covered()
+    :layers(whole) => whole.covered()
+    else => panic("it lies along the road")
+  }
+}
+
 // A value, and the part of the line that it came from.
 data Operand { value: Value, mark: Mark }
 
@@ -193,14 +208,17 @@ spec fn is_size(size: Quantity) -> Bool {
   size.dimension == quantity.length and size.amount.top() >= 0
 }
 
-// What a length is being used as. The rules are the same for both, and only the message differs.
-pub type Role = width | depth
+// The rules are the same for both, and only the words of their messages differ.
+table Axis | base: Str | taper: Str {
+  width    | "range"   | "a taper"
+  depth    | "strip"   | "a depth that tapers"
+}
 
-fn size_of(operand: Operand, role: Role = :width) -> Ratio {
+fn size_of(operand: Operand, axis: Axis) -> Ratio {
   claim succeeds == (operand.value is :quantity(given) and is_size(given))
 
   size = length_of(operand).amount
-  if size.sign() < 0 { fail operand.mark.mistake("a {role.name} can't be negative") }
+  if size.sign() < 0 { fail operand.mark.mistake("a {axis.name} can't be negative") }
   size
 }
 
@@ -297,50 +315,44 @@ fn range_between(left: Operand, right: Operand, mark: Mark) -> Range {
   range.between(from, to)
 }
 
-fn strip_along(left: Operand, right: Operand, follows_cut: Bool) -> Strip {
-  along = range_of(left)
-  :taper(first, last) = right.value else {
-    width = size_of(right)
-    return Strip.new(along, width, width)
+fn taper_between(step: Step, left: Operand, right: Operand) -> Value {
+  axis: Axis = if step.pairs_depths { :depth } else { :width }
+  :taper(size_of(left, axis), size_of(right, axis))
+}
+
+// Returns the first and the last size that a `width` gives its range, or a `depth` its strip.
+fn sizes_along(axis: Axis, step: Step, base: Operand, given: Operand) -> (Ratio, Ratio) {
+  :taper(first, last) = given.value else {
+    size = size_of(given, axis)
+    return (size, size)
   }
 
   // The taper could carry on through a hole or wait for it, and the two have different areas.
-  if along.spans.size > 1 {
-    fail left.mark.mistake(
-      "a taper needs an unbroken range. Taper the whole of it, and then use `except`"
+  if base.value.covered().spans.size > 1 {
+    fail base.mark.mistake(
+      "{axis.taper} needs an unbroken {axis.base}. Taper the whole of it, and then use `except`"
     )
   }
 
-  // The taper could be meant for the whole range, or for what the cut leaves of it.
-  if follows_cut {
-    fail left.mark.mistake(
-      "a taper after a cut could be read two ways: taper first and cut afterward, or put the cut range in parentheses to taper what's left"
+  // The taper could be meant for the whole, or for what the cut leaves of it.
+  if step.follows_cut {
+    fail base.mark.mistake(
+      "a taper after a cut could be read two ways: taper first and cut afterward, or put the cut {axis.base} in parentheses to taper what's left"
     )
   }
 
+  (first, last)
+}
+
+fn strip_along(step: Step, left: Operand, right: Operand) -> Strip {
+  along = range_of(left)
+  (first, last) = sizes_along(:width, step, left, right)
   Strip.new(along, first, last)
 }
 
-fn course_on(left: Operand, right: Operand, follows_cut: Bool) -> Value {
+fn course_on(step: Step, left: Operand, right: Operand) -> Value {
   surface = strip_of(left)
-  :taper(first, last) = right.value else {
-    depth = size_of(right, :depth)
-    return :course(surface, depth, depth)
-  }
-
-  // These could be read two ways, just as a width's taper could.
-  if surface.covered().spans.size > 1 {
-    fail left.mark.mistake(
-      "a depth that tapers needs an unbroken strip. Taper the whole of it, and then use `except`"
-    )
-  }
-
-  if follows_cut {
-    fail left.mark.mistake(
-      "a taper after a cut could be read two ways: taper first and cut afterward, or put the cut strip in parentheses to taper what's left"
-    )
-  }
-
+  (first, last) = sizes_along(:depth, step, left, right)
   :course(surface, first, last)
 }
 
@@ -423,7 +435,7 @@ fn Scope.difference(self, left: Operand, right: Operand, mark: Mark) -> Value {
   }
 }
 
-fn Scope.apply(self, step: Step, left: Operand, right: Operand, role: Role = :width) -> Operand {
+fn Scope.apply(self, step: Step, left: Operand, right: Operand) -> Operand {
   spec operator = step.operator
   claim if operator is :to and (left.value, right.value) is (:place(from), :place(to)) {
     succeeds == (from <= to)
@@ -548,13 +560,13 @@ fn Scope.apply(self, step: Step, left: Operand, right: Operand, role: Role = :wi
 
   mark = left.mark.through(right.mark)
   value: Value = match step.operator {
-    :width => :strip(strip_along(left, right, step.follows_cut))
-    :depth => course_on(left, right, step.follows_cut)
+    :width => :strip(strip_along(step, left, right))
+    :depth => course_on(step, left, right)
     :of => :layers(of(left, right))
     :within => within(left, right)
     :except => except(left, right)
     :to if left.value is :quantity(_) and right.value is :quantity(_) =>
-      :taper(size_of(left, role), size_of(right, role))
+      taper_between(step, left, right)
     :to => :range(range_between(left, right, mark))
     :plus => @sum(left, right, mark)
     :minus => @difference(left, right, mark)
@@ -680,12 +692,12 @@ fn Scope.look_up(self, name: Str, mark: Mark) -> Value {
   definition.value else fail AlreadyReported {}
 }
 
-fn Scope.operand(self, expression: Expression, role: Role = :width) -> Operand {
+fn Scope.operand(self, expression: Expression) -> Operand {
   claim if succeeds { nothing_was_wrong() }
   claim if fails AlreadyReported(_) { @has_faulty_name() }
   claim before units.compound(unit) { not has_two_sizes(@alignment.declared.system, unit) }
 
-  Operand { value: @evaluate(expression, role), mark: expression.mark }
+  Operand { value: @evaluate(expression), mark: expression.mark }
 }
 
 // A station that stands alone after a `to` is read onward from the range's start. Returns none for
@@ -712,7 +724,7 @@ fn Scope.range_end(self, start: Operand, step: Step) -> Operand? {
   Operand { value: :place(to), mark }
 }
 
-pub fn Scope.evaluate(self, expression: Expression, role: Role = :width) -> Value {
+pub fn Scope.evaluate(self, expression: Expression) -> Value {
   claim if succeeds { nothing_was_wrong() }
   claim if fails AlreadyReported(_) { @has_faulty_name() }
   claim before units.compound(unit) { not has_two_sizes(@alignment.declared.system, unit) }
@@ -736,9 +748,8 @@ pub fn Scope.evaluate(self, expression: Expression, role: Role = :width) -> Valu
     :chain(first, steps) => {
       var so_far = @operand(first)
       for step in steps {
-        its_role: Role = if step.operator is :depth { :depth } else { :width }
         end = @range_end(so_far, step)
-        so_far = @apply(step, so_far, end else @operand(step.operand, its_role), role)
+        so_far = @apply(step, so_far, end else @operand(step.operand))
       }
 
       so_far.value

@@ -36,6 +36,8 @@ pub data Step {
   // The steps before it end with a cut, or with a cut and then `width`. A cut that's in parentheses
   // or named belongs to another chain, so it doesn't count.
   follows_cut: Bool,
+  // It's the `to` of `depth A to B`. Any other pair of lengths is spoken of as widths.
+  pairs_depths: Bool = false,
 }
 
 spec fn ends_with_cut(steps: [Step]) -> Bool {
@@ -258,6 +260,19 @@ fn Parser.peek_operator(self, level: Int) -> Operator? {
   Operator.all.first_where(one => one.level == level and one.text == @peek().text)
 }
 
+// Reads what comes between `depth` and `of`.
+fn Parser.depth(edit self) -> Expression {
+  claim if succeeds { Mark.mistake never called }
+
+  var depth = @expression(Operator.depth.level + 1)
+  if @peek().text != "of" { fail @expected("`of` and a material after the depth") }
+  if edit depth.form is :chain(_, steps) and steps[0].operator is :to {
+    steps[0].pairs_depths = true
+  }
+
+  depth
+}
+
 // Reads an operator and what's on its right.
 fn Parser.step(edit self, operator: Operator, follows_cut: Bool) -> Step {
   claim if succeeds { Mark.mistake never called }
@@ -266,12 +281,8 @@ fn Parser.step(edit self, operator: Operator, follows_cut: Bool) -> Step {
   }
 
   @insist_on(operator.text)
-  operand = @expression(operator.level + 1)
+  operand = if operator is :depth { @depth() } else { @expression(operator.level + 1) }
   slips.check_right_side(operator, operand)
-  if operator is :depth and @peek().text != "of" {
-    fail @expected("`of` and a material after the depth")
-  }
-
   Step { operator, operand, follows_cut }
 }
 
