@@ -300,48 +300,19 @@ fn Alignment.explain_repeated(
   }
 }
 
-// Returns the one place that a written station names. `mark` covers it and its qualifiers.
-pub fn Alignment.resolve(self, place: QualifiedStation, mark: Mark) -> Position {
-  spec station = place.literal.station
-
-  // A station is accepted just when it can mean one stretch and no other, and it's then put at its
-  // real distance.
-  claim succeeds
-    == (@understands(place) and any passed in 0..=@breaks.size {
-      @could_mean(place, passed)
-        and every other in 0..=@breaks.size { other == passed or not @could_mean(place, other) }
-    })
-
-  claim if succeeds {
-    every passed in 0..=@breaks.size {
-      if @could_mean(place, passed) { result == distance(@declared, @breaks[..passed], station) }
-    }
-  }
-
-  // One that's in a gap is refused where it's written, and the notes point to just the breaks that
-  // skip it. Between the road's ends, there's always such a break.
-  spec is_nowhere = every passed in 0..=@breaks.size { not @numbers(station, passed) }
-  spec is_skipped = any jump in @breaks { jump.back.station < station < jump.ahead.station }
-  spec is_between_ends = @declared.first.station <= station <= @declared.last.station
-  claim if @understands(place) and is_nowhere and (is_skipped or is_between_ends) {
-    is_skipped and fails mistake and mistake.mark == mark and @blames(mistake, station)
-  }
-
-  @resolve_onward(place, mark, from: 0) else panic("no place is behind the road's start")
-}
-
-// Returns the one place at or past `from` that a written station names, or none if all of its
-// places are behind that. If two are still to come, the nearer would be a guess, so it's refused.
-pub fn Alignment.resolve_onward(
+// Returns the one place at or past `from` that a written station names. If two are still to come,
+// the nearer would be a guess, so it's refused. If all of them are behind `from`, so is the result.
+// `mark` covers the station and its qualifiers.
+pub fn Alignment.resolve(
   self,
   place: QualifiedStation,
   mark: Mark,
-  from: Position,
-) -> Position? {
+  from: Position = 0,
+) -> Position {
   spec station = place.literal.station
 
   // A station gets a place just when one, and no other, is still to come.
-  claim (succeeds and result is not none)
+  claim (succeeds and result >= from)
     == (@understands(place) and any passed in 0..=@breaks.size {
       @could_mean_onward(place, from, passed) and every other in 0..=@breaks.size {
         other == passed or not @could_mean_onward(place, from, other)
@@ -352,18 +323,19 @@ pub fn Alignment.resolve_onward(
   claim if succeeds {
     every passed in 0..=@breaks.size {
       if @could_mean_onward(place, from, passed) {
-        result is some(position) and position == distance(@declared, @breaks[..passed], station)
+        result == distance(@declared, @breaks[..passed], station)
       }
     }
   }
 
   // It's said to be behind just when it has places, and none of them is still to come.
-  claim (succeeds and result is none)
+  claim (succeeds and result < from)
     == (@understands(place)
       and (any passed in 0..=@breaks.size { @could_mean(place, passed) })
       and every passed in 0..=@breaks.size { not @could_mean_onward(place, from, passed) })
 
-  // One that's in a gap is refused just as `resolve` says.
+  // One that's in a gap is refused where it's written, and the notes point to just the breaks that
+  // skip it. Between the road's ends, there's always such a break.
   spec is_nowhere = every passed in 0..=@breaks.size { not @numbers(station, passed) }
   spec is_skipped = any jump in @breaks { jump.back.station < station < jump.ahead.station }
   spec is_between_ends = @declared.first.station <= station <= @declared.last.station
@@ -379,10 +351,38 @@ pub fn Alignment.resolve_onward(
   check_notation(place.literal, @declared)
   allowed = @allowed_by(place)
   match @road.locate(place.literal.station, allowed, from) {
-    :at(position) => position
-    :behind => none
+    :at(position) | :behind(position) => position
     :missing => fail @explain_missing(place.literal, mark)
     :repeated => fail @explain_repeated(place.literal, allowed, mark)
+  }
+}
+
+// By itself, a station is accepted just when it can mean one stretch and no other, and it's then
+// put at its real distance.
+pub proof fn a_station_names_one_place(along: Alignment, place: QualifiedStation, mark: Mark) {
+  spec breaks = along.breaks
+  claim (along.resolve(place, mark) returns _)
+    == (along.understands(place) and any passed in 0..=breaks.size {
+      along.could_mean(place, passed)
+        and every other in 0..=breaks.size { other == passed or not along.could_mean(place, other) }
+    })
+
+  claim if along.resolve(place, mark) returns position {
+    every passed in 0..=breaks.size {
+      if along.could_mean(place, passed) {
+        position == distance(along.declared, breaks[..passed], place.literal.station)
+      }
+    }
+  }
+
+  // No place is behind the road's start.
+  prove every passed in 0..=breaks.size {
+    along.road.distance_to(passed, place.literal.station)
+      == distance(along.declared, breaks[..passed], place.literal.station)
+  }
+
+  prove every passed in 0..=breaks.size {
+    along.could_mean(place, passed) == along.could_mean_onward(place, 0, passed)
   }
 }
 
@@ -394,7 +394,7 @@ pub proof fn reading_onward_moves_nothing(
   from: Position,
 ) {
   claim if along.resolve(place, mark) returns position and position >= from {
-    along.resolve_onward(place, mark, from) returns onward and onward == position
+    along.resolve(place, mark, from) returns onward and onward == position
   }
 }
 
@@ -410,7 +410,7 @@ pub proof fn qualifiers_change_nothing(
   require short.after is none or short.after?.text == full.after?.text
   require short.before is none or short.before?.text == full.before?.text
 
-  claim if along.resolve_onward(short, mark, from) returns onward
+  claim if along.resolve(short, mark, from) returns onward
       and along.resolve(full, mark) returns position
       and position >= from {
     onward == position

@@ -304,14 +304,13 @@ fn Scope.joined(self, first: Range, second: Range, mark: Mark) -> Range {
   }
 }
 
-fn runs_backward(mark: Mark) -> Mistake {
-  mark.mistake("this range runs backward: its end comes first along the road")
-}
-
 fn range_between(left: Operand, right: Operand, mark: Mark) -> Range {
   from = place_of(left)
   to = place_of(right)
-  if to < from { fail runs_backward(mark) }
+  if to < from {
+    fail mark.mistake("this range runs backward: its end comes first along the road")
+  }
+
   range.between(from, to)
 }
 
@@ -681,10 +680,7 @@ pub spec fn Scope.has_faulty_name(self) -> Bool {
 
 // Whether every station and name so far had a meaning, and nothing else was found to be wrong.
 pub spec fn nothing_was_wrong() -> Bool {
-  Alignment.resolve never failed
-    and Alignment.resolve_onward never failed
-    and Scope.look_up never failed
-    and Mark.mistake never called
+  Alignment.resolve never failed and Scope.look_up never failed and Mark.mistake never called
 }
 
 fn Scope.look_up(self, name: Str, mark: Mark) -> Value {
@@ -707,7 +703,7 @@ fn Scope.range_end(self, start: Operand, step: Step) -> Operand? {
   claim if step.operator is :to
       and start.value is :place(from)
       and step.operand.bare_station() is some(place) {
-    if @alignment.resolve_onward(place, step.operand.mark, from) returns some(to) {
+    if @alignment.resolve(place, step.operand.mark, from) returns to {
       succeeds and result is some(end) and end.value is :place(found) and found == to
     } else {
       fails
@@ -719,9 +715,7 @@ fn Scope.range_end(self, start: Operand, step: Step) -> Operand? {
   (:to, :place(from)) = (step.operator, start.value) else return none
   place = try step.operand.bare_station()
   mark = step.operand.mark
-  to = @alignment.resolve_onward(place, mark, from)
-    else fail runs_backward(start.mark.through(mark))
-  Operand { value: :place(to), mark }
+  Operand { value: :place(@alignment.resolve(place, mark, from)), mark }
 }
 
 pub fn Scope.evaluate(self, expression: Expression) -> Value {

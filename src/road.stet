@@ -69,12 +69,13 @@ pub spec fn Road.occurs_onward(
   @occurs(station, allowed, index) and @distance_to(index, station) >= from
 }
 
-pub type Location = missing | behind | at(Position) | repeated
+// A station whose places have all been passed is `behind`, with the last of them.
+pub type Location = missing | behind(Position) | at(Position) | repeated
 
 // Finds the one place that a station names among the allowed stretches, at or past `from`.
 pub fn Road.locate(self, station: Station, allowed: Allowed, from: Position = 0) -> Location {
   claim (result is :missing) == every i in 0..@stretches.size { not @occurs(station, allowed, i) }
-  claim (result is :missing | :behind)
+  claim (result is :missing | :behind(_))
     == every i in 0..@stretches.size { not @occurs_onward(station, allowed, from, i) }
   claim (result is :repeated) == any j in 0..@stretches.size {
     any i in 0..j {
@@ -89,7 +90,9 @@ pub fn Road.locate(self, station: Station, allowed: Allowed, from: Position = 0)
     }
   }
 
-  var found: Position? = none, is_behind = false, driven = 0
+  claim if result is :behind(position) { position < from }
+
+  var found: Position? = none, passed: Position? = none, driven = 0
   spec var found_in = -1
   for index, stretch in @stretches {
     invariant driven == @stretches[..index].sum(part => part.last - part.first)
@@ -105,7 +108,7 @@ pub fn Road.locate(self, station: Station, allowed: Allowed, from: Position = 0)
     if allowed.first <= index < allowed.end and stretch.has(station) {
       position = driven + station - stretch.first
       if position < from {
-        is_behind = true
+        passed = position
       } else {
         if found is not none { return :repeated }
         found = position
@@ -116,7 +119,8 @@ pub fn Road.locate(self, station: Station, allowed: Allowed, from: Position = 0)
     driven += stretch.length()
   }
 
-  if found is some(position) { :at(position) } else if is_behind { :behind } else { :missing }
+  if found is some(position) { return :at(position) }
+  if passed is some(position) { :behind(position) } else { :missing }
 }
 
 // Returns the indexes of the allowed stretches that have the station.

@@ -29,8 +29,8 @@ test "only the places at or past a given one count" {
   road = road_of([(0, 12), (10, 30)])  // Station 11 is at 11 and at 13.
   expect road.locate(11, road.anywhere(), from: each(0, 11)) == :repeated
   expect road.locate(11, road.anywhere(), from: each(12, 13)) == :at(13)
-  expect road.locate(11, road.anywhere(), from: 14) == :behind
-  expect road.locate(11, Allowed { first: 0, end: 1 }, from: 12) == :behind
+  expect road.locate(11, road.anywhere(), from: 14) == :behind(13)
+  expect road.locate(11, Allowed { first: 0, end: 1 }, from: 12) == :behind(11)
   expect road.locate(31, road.anywhere(), from: 14) == :missing
 }
 
