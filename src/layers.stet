@@ -67,7 +67,7 @@ fn Slab.volume(self, part: Span) -> Ratio {
   far = @width.numerator_at(part.to).mul(last_depth.mul_int(2).add(first_depth))
   Ratio.new(
     near.add(far).mul_int(part.to - part.from),
-    @width.denominator().mul(@depth.denominator()).mul_int(6),
+    @width.denominator(times: 6).mul(@depth.denominator()),
   )
 }
 

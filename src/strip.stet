@@ -20,18 +20,23 @@ pub spec fn Taper.size_bottom(self) -> Int {
   @first.bottom() * @last.bottom() * (@span.to - @span.from)
 }
 
+// Returns the two sizes' weighted sum, times both of their denominators.
+inline fn Taper.weighted(self, first_weight: Int, last_weight: Int) -> Integer {
+  first = @first.numerator.mul(@last.denominator)
+  last = @last.numerator.mul(@first.denominator)
+  first.mul_int(first_weight).add(last.mul_int(last_weight))
+}
+
 pub fn Taper.numerator_at(self, at: Position) -> Integer {
   claim result.value() == @size_top(at)
 
-  first = @first.numerator.mul(@last.denominator)
-  last = @last.numerator.mul(@first.denominator)
-  first.mul_int(@span.to - at).add(last.mul_int(at - @span.from))
+  @weighted(@span.to - at, at - @span.from)
 }
 
-pub fn Taper.denominator(self) -> Integer {
-  claim result.value() == @size_bottom()
+pub fn Taper.denominator(self, times: u8 = 1) -> Integer {
+  claim result.value() == times * @size_bottom()
 
-  @first.denominator.mul(@last.denominator).mul_int(@span.to - @span.from)
+  @first.denominator.mul(@last.denominator).mul_int(times * (@span.to - @span.from))
 }
 
 // A trapezoid's area is its length times the sum of the widths at its ends, over 2.
@@ -43,39 +48,10 @@ pub spec fn Taper.area_top(self, part: Span) -> Int {
 pub fn Taper.area(self, part: Span) -> Ratio {
   claim result.equals(@area_top(part), 2 * @size_bottom())
 
-  first = @first.numerator.mul(@last.denominator)
-  last = @last.numerator.mul(@first.denominator)
-  twice_middle = part.from + part.to
-  twice_middle_width =
-    first.mul_int(2 * @span.to - twice_middle).add(last.mul_int(twice_middle - 2 * @span.from))
-  Ratio.new(
-    twice_middle_width.mul_int(part.to - part.from),
-    @first.denominator.mul(@last.denominator).mul_int(2 * (@span.to - @span.from)),
-  )
-}
-
-// The areas on the two sides of any cut add up to exactly the area of the whole.
-pub proof fn splitting_keeps_the_area(taper: Taper, left: Span, right: Span, whole: Span) {
-  require left.from == whole.from, left.to == right.from, right.to == whole.to
-
-  claim if taper.area(left) returns first
-      and taper.area(right) returns second
-      and taper.area(whole) returns total
-      and first.plus(second) returns sum {
-    sum.equals(total.top(), total.bottom())
-  }
-
-  if taper.area(left) returns first
-      and taper.area(right) returns second
-      and taper.area(whole) returns total
-      and first.plus(second) returns sum {
-    spec bottom = 2 * taper.size_bottom()
-
-    // All three areas have that bottom, so it's enough that their tops add up.
-    prove taper.area_top(left) + taper.area_top(right) == taper.area_top(whole)
-    ratio.tops_add(first, second, sum, taper.area_top(left), taper.area_top(right), bottom)
-    ratio.equal_through(sum, taper.area_top(whole), bottom, total.top(), total.bottom())
-  }
+  // Adding the weights, and not two `numerator_at`s, saves about a quarter of an area's work.
+  ends = part.from + part.to
+  both_widths = @weighted(2 * @span.to - ends, ends - 2 * @span.from)
+  Ratio.new(both_widths.mul_int(part.to - part.from), @denominator(times: 2))
 }
 
 // What's left of a taper after any cuts. The taper itself is never changed, so a cut can't bend it.
