@@ -1,5 +1,6 @@
 // The road as the file declares it. This module turns written stations into places and back, and
 // explains each station that it refuses.
+import ./range { Range, Span }
 import ./road { Allowed, Marker, Position, Road, Side, Station, Stretch, max_ticks }
 import ./source { Mark, Mistake, Note }
 import ./syntax { BreakLine, Name, QualifiedStation, RoadLine, StationLiteral }
@@ -221,6 +222,14 @@ pub fn Alignment.write(self, marker: Marker) -> Text {
 
 pub fn Alignment.station_at(self, position: Position, side: Side) -> Text {
   @write(@road.marker_at(position, side))
+}
+
+pub fn Alignment.write_span(self, span: Span) -> Text {
+  "{@station_at(span.from, :ahead)} to {@station_at(span.to, :back)}"
+}
+
+pub fn Alignment.write_range(self, part: Range) -> Text {
+  part.spans.map(span => @write_span(span)).join(", ")
 }
 
 fn Alignment.spellings(self, station: Station, stretches: [Size]) -> Text {

@@ -11,54 +11,9 @@ import ./source { Mark, Mistake }
 import ./strip { Strip }
 import ./syntax { Expression, Function, Name, Operator, Step }
 import ./units { System }
+import ./value { Operand, Value, layers_of, length_of, material_of, place_of, range_of, strip_of }
 
 part proofs/evaluate
-
-pub type Value =
-  | quantity(Quantity)
-  | place(Position)
-  | range(Range)
-  | taper(first: Ratio, last: Ratio)  // Two widths or depths, such as `0 ft to 12 ft`, in meters.
-  | strip(Strip)
-  | material(Material)
-  // A strip and its depths, in meters. The parser sees to it that an `of` makes this a layer next.
-  | course(Strip, first_depth: Ratio, last_depth: Ratio)
-  | layers(Layers)
-
-pub fn Value.describe(self) -> Text {
-  match self {
-    :quantity(amount) => amount.dimension.describe()
-    :place(_) => "a station"
-    :range(_) => "a range"
-    :taper(_, _) => "a pair of widths"
-    :strip(_) => "a strip"
-    :material(_) => "a material"
-    :course(_, _, _) => "a strip with a depth"
-    :layers(_) => "a set of layers"
-  }
-}
-
-// Whether this is a range, a strip or layers, which can be cut and scheduled.
-pub fn Value.lies_along_road(self) -> Bool { self is :range(_) | :strip(_) | :layers(_) }
-
-// Returns the road that the value lies along.
-pub fn Value.covered(self) -> Range {
-  require @lies_along_road()
-
-  match self {
-    :range(whole) => whole
-    :strip(whole) => whole.covered()
-    :layers(whole) => whole.covered()
-    else => panic("it lies along the road")
-  }
-}
-
-// A value, and the part of the line that it came from.
-data Operand { value: Value, mark: Mark }
-
-fn Operand.is_not(self, wanted: Str) -> Mistake {
-  @mark.mistake("expected {wanted}, but this is {@value.describe()}")
-}
 
 // The value is none if the definition had a mistake.
 data Definition { value: Value?, mark: Mark }
@@ -198,11 +153,6 @@ fn Scope.quantity_of(self, operand: Operand) -> Quantity {
   }
 }
 
-fn length_of(operand: Operand) -> Quantity {
-  if operand.value is :quantity(amount) and amount.dimension == quantity.length { return amount }
-  fail operand.is_not("a length")
-}
-
 // Whether a quantity can be a size, which is a width or a depth.
 spec fn is_size(size: Quantity) -> Bool {
   size.dimension == quantity.length and size.amount.top() >= 0
@@ -220,31 +170,6 @@ fn size_of(operand: Operand, axis: Axis) -> Ratio {
   size = length_of(operand).amount
   if size.sign() < 0 { fail operand.mark.mistake("a {axis.name} can't be negative") }
   size
-}
-
-fn place_of(operand: Operand) -> Position {
-  :place(position) = operand.value else fail operand.is_not("a station")
-  position
-}
-
-fn strip_of(operand: Operand) -> Strip {
-  :strip(surface) = operand.value else fail operand.is_not("a strip")
-  surface
-}
-
-fn range_of(operand: Operand) -> Range {
-  :range(part) = operand.value else fail operand.is_not("a range")
-  part
-}
-
-fn material_of(operand: Operand) -> Material {
-  :material(mix) = operand.value else fail operand.is_not("a material")
-  mix
-}
-
-fn layers_of(operand: Operand) -> Layers {
-  :layers(laid) = operand.value else fail operand.is_not("layers")
-  laid
 }
 
 // `a - b` could mean a shorter range, a shifted one or a length, so the file has to say which.
@@ -288,18 +213,10 @@ fn Scope.moved(self, from: Position, by: Quantity, mark: Mark) -> Position {
   }
 }
 
-pub fn Scope.write_span(self, span: Span) -> Text {
-  "{@alignment.station_at(span.from, :ahead)} to {@alignment.station_at(span.to, :back)}"
-}
-
-pub fn Scope.write_range(self, part: Range) -> Text {
-  part.spans.map(span => @write_span(span)).join(", ")
-}
-
 fn Scope.joined(self, first: Range, second: Range, mark: Mark) -> Range {
   first.plus(second) catch overlap {
     fail mark.mistake(
-      "both ranges include {@write_span(overlap.span)}, which would be counted twice"
+      "both ranges include {@alignment.write_span(overlap.span)}, which would be counted twice"
     )
   }
 }
@@ -763,7 +680,7 @@ pub fn Scope.pieces(self, covered: Range, step: Expression) -> List<Range> {
   whole = covered.bounds() else return []
   schedule.pieces(whole, length.amount.over(@tick.amount)) catch _ {
     fail step.mark.mistake(
-      "a schedule is at most {schedule.max_steps.with_commas()} lengths long, and {@write_span(whole)} is more"
+      "a schedule is at most {schedule.max_steps.with_commas()} lengths long, and {@alignment.write_span(whole)} is more"
     )
   }
 }

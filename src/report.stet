@@ -1,7 +1,7 @@
 // Runs a whole file, and lays out what it prints.
 import unicode
 import ./alignment { Alignment }
-import ./evaluate { AlreadyReported, Scope, Value, has_two_sizes, nothing_was_wrong }
+import ./evaluate { AlreadyReported, Scope, has_two_sizes, nothing_was_wrong }
 import ./layers { Layers, Measure }
 import ./quantity { Quantity }
 import ./range { Range }
@@ -10,6 +10,7 @@ import ./road { max_ticks }
 import ./source { Mark, Mistake, Mistakes }
 import ./syntax { Expression, Name, Print, Program }
 import ./units
+import ./value { Value }
 
 const usual_places = 2
 
@@ -72,7 +73,7 @@ fn measure_for(scope: Scope, print: Print) -> Measure {
 // Returns no row for a part that covers no road.
 fn part_row(scope: Scope, print: Print, amount: Quantity, covered: Range) -> Row? {
   if covered.spans.is_empty() { return none }
-  Row { ..quantity_row(scope, print, amount), stations: scope.write_range(covered) }
+  Row { ..quantity_row(scope, print, amount), stations: scope.alignment.write_range(covered) }
 }
 
 // Returns a row for each material in each piece of road, or else one row of zero.
@@ -143,7 +144,7 @@ fn rows_for(scope: Scope, print: Print) -> List<Row> {
     :quantity(amount) => quantity_row(scope, print, amount)
     :range(part) => Row {
       ..quantity_row(scope, print, scope.distance(part.length())),
-      stations: scope.write_range(part),
+      stations: scope.alignment.write_range(part),
     }
     :strip(surface) => quantity_row(scope, print, scope.area(surface))
     :material(mix) => quantity_row(scope, print, mix.as_quantity())
