@@ -1,11 +1,10 @@
 // Works out the value of an expression.
-import big
 import ./alignment { Alignment }
 import ./layers { Layers, Material, Measure }
 import ./quantity { Quantity, QuantityError }
 import ./range { Range, Span, covers }
 import ./ratio { Ratio }
-import ./road { Position, ticks_per_unit }
+import ./ruler { Ruler, explain, has_two_sizes, tick_bottom, tick_top }
 import ./schedule
 import ./source { Mark, Mistake }
 import ./strip { Strip }
@@ -21,136 +20,12 @@ data Definition { value: Value?, mark: Mark }
 // An expression used a name whose own mistake has already been reported.
 pub type AlreadyReported {}
 
-pub type Scope { pub readonly alignment: Alignment, tick: Quantity, names: Map<Text, Definition> }
-  claim @tick.dimension == quantity.length
-  claim @tick.amount.equals(tick_top(@alignment.declared.system), tick_bottom())
-
-// A tick is tick_top / tick_bottom meters: a millionth of 0.3048 m, or of 1 m.
-spec fn tick_top(system: System) -> Int {
-  match system {
-    :us => 3_048
-    :metric => 10_000
-  }
-}
-
-spec fn tick_bottom() -> Int { 10_000_000_000 }
-
-// Whether a quantity is exactly this many of the road's ticks.
-spec fn Scope.is_length(self, amount: Quantity, ticks: Int) -> Bool {
-  amount.dimension == quantity.length
-    and amount.amount.equals(ticks * tick_top(@alignment.declared.system), tick_bottom())
-}
-
-// Whether this is the whole number of ticks that's nearest to a length, with ties away from zero.
-spec fn Scope.is_nearest(self, ticks: Int, length: Quantity) -> Bool {
-  length.dimension == quantity.length
-    and big.is_rounded_quotient(
-      ticks,
-      length.amount.top() * tick_bottom(),
-      length.amount.bottom() * tick_top(@alignment.declared.system),
-      :half_up,
-    )
-}
+pub type Scope { pub readonly ruler: Ruler, names: Map<Text, Definition> }
 
 pub fn Scope.new(take alignment: Alignment) -> Scope {
-  claim identical(result.alignment, alignment), not result.has_faulty_name()
+  claim identical(result.ruler.alignment, alignment), not result.has_faulty_name()
 
-  unit = units.named(alignment.declared.system.length) else panic("a road is in ft or m")
-  share = ratio.fraction(1, ticks_per_unit)
-  tick = Quantity { ..unit, amount: unit.amount.times(share) }
-  proof ratio.tops_multiply(
-    unit.amount,
-    share,
-    tick.amount,
-    tick_top(alignment.declared.system),
-    10_000,
-    1,
-    ticks_per_unit,
-  )
-  Scope { alignment, tick, names: Map() }
-}
-
-fn explain(error: QuantityError, mark: Mark) -> Mistake {
-  mark.mistake(match error {
-    :mismatch(left, right) =>
-      "{left.describe()} and {right.describe()} can't be added or subtracted"
-    :division_by_zero => "this divides by zero"
-    :power_too_large => "this raises a unit to too high a power"
-  })
-}
-
-// Whether any word of a unit could mean two sizes on this kind of road.
-pub spec fn has_two_sizes(system: System, unit: Str) -> Bool {
-  words = unit.split('/').remaining()
-  match system {
-    :us => words.has("t")
-    :metric => words.has("ton") or words.has("gal")
-  }
-}
-
-pub fn Scope.unit(self, written: Name) -> Quantity {
-  claim if succeeds { Mark.mistake never called }
-  claim if has_two_sizes(@alignment.declared.system, written.text) {
-    fails
-  } else {
-    succeeds or units.compound failed _
-  }
-
-  for word in written.text.split('/') {
-    if units.advice_against(@alignment.declared.system, word) is some(advice) {
-      fail written.mark.mistake(advice)
-    }
-  }
-
-  units.compound(written.text) catch e { fail explain(e, written.mark) }
-}
-
-pub fn Scope.distance(self, ticks: Int) -> Quantity {
-  claim @is_length(result, ticks)
-
-  Quantity { ..@tick, amount: @tick.amount.times(ratio.whole(ticks)) }
-}
-
-pub fn Scope.area(self, surface: Strip) -> Quantity {
-  claim result.dimension == quantity.area
-  claim if surface.area() returns in_ticks { result.amount.is_product_of(in_ticks, @tick.amount) }
-
-  Quantity { amount: surface.area().times(@tick.amount), dimension: quantity.area }
-}
-
-pub fn Scope.total(self, laid: Layers, measure: Measure) -> Quantity {
-  claim result.dimension == if measure is :weight { quantity.weight } else { quantity.volume }
-  claim if laid.total(measure) returns in_ticks {
-    result.amount.is_product_of(in_ticks, @tick.amount)
-  }
-
-  Quantity { amount: laid.total(measure).times(@tick.amount), dimension: measure.dimension() }
-}
-
-// Whether a quantity is the value itself, a range's length, a strip's area or a material's density.
-pub spec fn Scope.measures(self, amount: Quantity, value: Value) -> Bool {
-  match value {
-    :quantity(same) => identical(amount, same)
-    :range(part) => @is_length(amount, part.tick_count())
-    :strip(surface) => amount.dimension == quantity.area
-      and if surface.area() returns in_ticks { amount.amount.is_product_of(in_ticks, @tick.amount) }
-    :material(mix) => amount.dimension == quantity.density and identical(amount.amount, mix.density)
-    :place(_) | :taper(_, _) | :course(_, _, _) | :layers(_) => false
-  }
-}
-
-// Returns the quantity that a value stands for in arithmetic.
-fn Scope.quantity_of(self, operand: Operand) -> Quantity {
-  claim if succeeds { @measures(result, operand.value) }
-
-  match operand.value {
-    :quantity(amount) => amount
-    :range(part) => @distance(part.length())
-    :strip(surface) => @area(surface)
-    :material(mix) => mix.as_quantity()
-    :layers(_) => fail operand.mark.mistake("layers aren't a quantity: use volume() or weight()")
-    :place(_) | :taper(_, _) | :course(_, _, _) => fail operand.is_not("a quantity")
-  }
+  Scope { ruler: Ruler.new(alignment), names: Map() }
 }
 
 // Whether a quantity can be a size, which is a width or a depth.
@@ -180,43 +55,13 @@ fn Scope.term_of(self, operand: Operand) -> Quantity {
     )
   }
 
-  @quantity_of(operand)
-}
-
-// Moves along the road, to the nearest tick.
-fn Scope.moved(self, from: Position, by: Quantity, mark: Mark) -> Position {
-  claim if succeeds {
-    result <= @alignment.road.length and @is_nearest(result - from, by)
-  }
-
-  claim if fails {
-    every place in 0..=@alignment.road.length { not @is_nearest(place - from, by) }
-  }
-
-  exact = by.measured_in(@tick)
-  nearest = exact.rounded(:half_up)
-  proof ratio.rounds_one_way(
-    exact,
-    nearest.value(),
-    by.amount.top() * tick_bottom(),
-    by.amount.bottom() * tick_top(@alignment.declared.system),
-  )
-  ticks = nearest.add_int(from)
-  if ticks.to_int() is some(position) and 0 <= position <= @alignment.road.length {
-    return position
-  }
-
-  fail Mistake {
-    mark,
-    message: "this moves a station off the road",
-    notes: [@alignment.extent_note()],
-  }
+  @ruler.quantity_of(operand)
 }
 
 fn Scope.joined(self, first: Range, second: Range, mark: Mark) -> Range {
   first.plus(second) catch overlap {
     fail mark.mistake(
-      "both ranges include {@alignment.write_span(overlap.span)}, which would be counted twice"
+      "both ranges include {@ruler.alignment.write_span(overlap.span)}, which would be counted twice"
     )
   }
 }
@@ -303,7 +148,7 @@ fn Scope.sum(self, left: Operand, right: Operand, mark: Mark) -> Value {
   claim if succeeds
       and (left.value, right.value) is (:place(from), :quantity(by))
         | (:quantity(by), :place(from)) {
-    result is :place(to) and @is_nearest(to - from, by)
+    result is :place(to) and @ruler.is_nearest(to - from, by)
   }
 
   claim if (left.value, right.value) is (:quantity(a), :quantity(b)) {
@@ -312,8 +157,8 @@ fn Scope.sum(self, left: Operand, right: Operand, mark: Mark) -> Value {
   }
 
   match (left.value, right.value) {
-    (:place(from), _) => :place(@moved(from, length_of(right), mark))
-    (_, :place(from)) => :place(@moved(from, length_of(left), mark))
+    (:place(from), _) => :place(@ruler.moved(from, length_of(right), mark))
+    (_, :place(from)) => :place(@ruler.moved(from, length_of(left), mark))
     (:strip(first), :strip(second)) => :strip(first.plus(second))
     (:layers(_), _) | (_, :layers(_)) => :layers(layers_of(left).plus(layers_of(right)))
     (:range(first), :range(second)) => :range(@joined(first, second, mark))
@@ -323,11 +168,11 @@ fn Scope.sum(self, left: Operand, right: Operand, mark: Mark) -> Value {
 
 fn Scope.difference(self, left: Operand, right: Operand, mark: Mark) -> Value {
   claim if (left.value, right.value) is (:place(to), :place(from)) {
-    succeeds and result is :quantity(gap) and @is_length(gap, to - from)
+    succeeds and result is :quantity(gap) and @ruler.is_length(gap, to - from)
   }
 
   claim if succeeds and (left.value, right.value) is (:place(from), :quantity(by)) {
-    result is :place(to) and @is_nearest(from - to, by)
+    result is :place(to) and @ruler.is_nearest(from - to, by)
   }
 
   claim if (left.value, right.value) is (:quantity(a), :quantity(b)) {
@@ -335,7 +180,8 @@ fn Scope.difference(self, left: Operand, right: Operand, mark: Mark) -> Value {
       and if succeeds { result is :quantity(rest) and a.is_sum_of(rest, b) }
   }
 
-  claim if (left.value, right.value) is (:strip(_), :quantity(b)) and @quantity_of(left) returns a {
+  claim if (left.value, right.value) is (:strip(_), :quantity(b))
+      and @ruler.quantity_of(left) returns a {
     succeeds == (b.dimension == quantity.area)
       and if succeeds { result is :quantity(rest) and a.is_sum_of(rest, b) }
   }
@@ -345,8 +191,8 @@ fn Scope.difference(self, left: Operand, right: Operand, mark: Mark) -> Value {
     (_, :strip(_)) => fail right.mark.mistake(
       "a strip can't be subtracted: use `except` to take stations out, or area(...) to deduct an area"
     )
-    (:place(to), :place(from)) => :quantity(@distance(to - from))
-    (:place(from), _) => :place(@moved(from, length_of(right).negated(), mark))
+    (:place(to), :place(from)) => :quantity(@ruler.distance(to - from))
+    (:place(from), _) => :place(@ruler.moved(from, length_of(right).negated(), mark))
     else => :quantity(@term_of(left).plus(@term_of(right).negated()))
   }
 }
@@ -395,8 +241,8 @@ fn Scope.apply(self, step: Step, left: Operand, right: Operand) -> Operand {
 
   claim if succeeds
       and operator is :times | :over
-      and @quantity_of(left) returns a
-      and @quantity_of(right) returns b {
+      and @ruler.quantity_of(left) returns a
+      and @ruler.quantity_of(right) returns b {
     result.value is :quantity(c)
       and if operator is :times { c.is_product_of(a, b) } else { a.is_product_of(c, b) }
   }
@@ -486,8 +332,8 @@ fn Scope.apply(self, step: Step, left: Operand, right: Operand) -> Operand {
     :to => :range(range_between(left, right, mark))
     :plus => @sum(left, right, mark)
     :minus => @difference(left, right, mark)
-    :times => :quantity(@quantity_of(left).times(@quantity_of(right)))
-    :over => :quantity(@quantity_of(left).over(@quantity_of(right)))
+    :times => :quantity(@ruler.quantity_of(left).times(@ruler.quantity_of(right)))
+    :over => :quantity(@ruler.quantity_of(left).over(@ruler.quantity_of(right)))
   } catch QuantityError(e) {
     fail explain(e, mark)
   }
@@ -507,9 +353,9 @@ pub proof fn a_cut_keeps_the_total(
 
   claim if scope.apply(keep, whole, cut) returns inside
       and scope.apply(drop, whole, cut) returns outside
-      and scope.quantity_of(whole) returns total
-      and scope.quantity_of(inside) returns first
-      and scope.quantity_of(outside) returns second {
+      and scope.ruler.quantity_of(whole) returns total
+      and scope.ruler.quantity_of(inside) returns first
+      and scope.ruler.quantity_of(outside) returns second {
     total.is_sum_of(first, second)
   }
 
@@ -530,9 +376,9 @@ pub proof fn a_join_keeps_the_total(scope: Scope, plus: Step, one: Operand, othe
   require plus.operator is :plus
 
   claim if scope.apply(plus, one, other) returns both
-      and scope.quantity_of(both) returns total
-      and scope.quantity_of(one) returns first
-      and scope.quantity_of(other) returns second {
+      and scope.ruler.quantity_of(both) returns total
+      and scope.ruler.quantity_of(one) returns first
+      and scope.ruler.quantity_of(other) returns second {
     total.is_sum_of(first, second)
   }
 
@@ -544,7 +390,7 @@ pub proof fn a_join_keeps_the_total(scope: Scope, plus: Step, one: Operand, othe
 }
 
 fn Scope.round_up(self, subject: Operand, step: Operand) -> Quantity {
-  claim if @quantity_of(subject) returns needed and @quantity_of(step) returns load {
+  claim if @ruler.quantity_of(subject) returns needed and @ruler.quantity_of(step) returns load {
     succeeds == (needed.dimension == load.dimension and load.amount.top() > 0)
       and if succeeds {
         result.dimension == needed.dimension
@@ -552,8 +398,8 @@ fn Scope.round_up(self, subject: Operand, step: Operand) -> Quantity {
       }
   }
 
-  amount = @quantity_of(subject)
-  multiple = @quantity_of(step)
+  amount = @ruler.quantity_of(subject)
+  multiple = @ruler.quantity_of(step)
   if multiple.dimension != amount.dimension { fail step.is_not(amount.dimension.describe()) }
   if multiple.amount.sign() <= 0 { fail step.mark.mistake("a step has to be more than zero") }
   Quantity { ..amount, amount: amount.amount.round_up(multiple.amount) }
@@ -566,10 +412,10 @@ fn bounds_of(operand: Operand) -> Span {
 
 fn Scope.call(self, function: Function, arguments: [Operand]) -> Value {
   match function {
-    :length => :quantity(@distance(range_of(arguments[0]).length()))
-    :area => :quantity(@area(strip_of(arguments[0])))
-    :volume => :quantity(@total(layers_of(arguments[0]), :volume))
-    :weight => :quantity(@total(layers_of(arguments[0]), :weight))
+    :length => :quantity(@ruler.distance(range_of(arguments[0]).length()))
+    :area => :quantity(@ruler.area(strip_of(arguments[0])))
+    :volume => :quantity(@ruler.total(layers_of(arguments[0]), :volume))
+    :weight => :quantity(@ruler.total(layers_of(arguments[0]), :weight))
     :start => :place(bounds_of(arguments[0]).from)
     :end => :place(bounds_of(arguments[0]).to)
     :round_up => :quantity(@round_up(arguments[0], arguments[1]))
@@ -608,7 +454,7 @@ fn Scope.look_up(self, name: Str, mark: Mark) -> Value {
 fn Scope.operand(self, expression: Expression) -> Operand {
   claim if succeeds { nothing_was_wrong() }
   claim if fails AlreadyReported(_) { @has_faulty_name() }
-  claim before units.compound(unit) { not has_two_sizes(@alignment.declared.system, unit) }
+  claim before units.compound(unit) { not has_two_sizes(@ruler.alignment.declared.system, unit) }
 
   Operand { value: @evaluate(expression), mark: expression.mark }
 }
@@ -620,7 +466,7 @@ fn Scope.range_end(self, start: Operand, step: Step) -> Operand? {
   claim if step.operator is :to
       and start.value is :place(from)
       and step.operand.bare_station() is some(place) {
-    if @alignment.resolve(place, step.operand.mark, from) returns to {
+    if @ruler.alignment.resolve(place, step.operand.mark, from) returns to {
       succeeds and result is some(end) and end.value is :place(found) and found == to
     } else {
       fails
@@ -632,28 +478,28 @@ fn Scope.range_end(self, start: Operand, step: Step) -> Operand? {
   (:to, :place(from)) = (step.operator, start.value) else return none
   place = try step.operand.bare_station()
   mark = step.operand.mark
-  Operand { value: :place(@alignment.resolve(place, mark, from)), mark }
+  Operand { value: :place(@ruler.alignment.resolve(place, mark, from)), mark }
 }
 
 pub fn Scope.evaluate(self, expression: Expression) -> Value {
   claim if succeeds { nothing_was_wrong() }
   claim if fails AlreadyReported(_) { @has_faulty_name() }
-  claim before units.compound(unit) { not has_two_sizes(@alignment.declared.system, unit) }
+  claim before units.compound(unit) { not has_two_sizes(@ruler.alignment.declared.system, unit) }
   claim if succeeds
       and expression.form is :station(place)
-      and @alignment.resolve(place, expression.mark) returns position {
+      and @ruler.alignment.resolve(place, expression.mark) returns position {
     result is :place(found) and found == position
   }
 
   match expression.form {
     :number(amount, none) => :quantity(Quantity { amount, dimension: quantity.number })
     :number(amount, some(written)) => {
-      unit = @unit(written)
+      unit = @ruler.unit(written)
       :quantity(Quantity { ..unit, amount: unit.amount.times(amount) })
     }
-    :station(place) => :place(@alignment.resolve(place, expression.mark))
+    :station(place) => :place(@ruler.alignment.resolve(place, expression.mark))
     :name(name) => @look_up(name, expression.mark)
-    :negated(inner) => :quantity(@quantity_of(@operand(inner)).negated())
+    :negated(inner) => :quantity(@ruler.quantity_of(@operand(inner)).negated())
     :call(function, arguments) => @call(function, arguments.map(argument => @operand(argument)))
     :material(name, density) => :material(new_material(name, @operand(density)))
     :chain(first, steps) => {
@@ -678,15 +524,15 @@ pub fn Scope.pieces(self, covered: Range, step: Expression) -> List<Range> {
   }
 
   whole = covered.bounds() else return []
-  schedule.pieces(whole, length.amount.over(@tick.amount)) catch _ {
+  schedule.pieces(whole, length.amount.over(@ruler.tick.amount)) catch _ {
     fail step.mark.mistake(
-      "a schedule is at most {schedule.max_steps.with_commas()} lengths long, and {@alignment.write_span(whole)} is more"
+      "a schedule is at most {schedule.max_steps.with_commas()} lengths long, and {@ruler.alignment.write_span(whole)} is more"
     )
   }
 }
 
 pub fn Scope.define(edit self, name: Name, expression: Expression) {
-  claim identical(@alignment, old @alignment)
+  claim identical(@ruler, old @ruler)
   claim if succeeds { nothing_was_wrong() }
 
   // A name gets its expression's value, and no later line changes it.

@@ -1,12 +1,13 @@
 // Runs a whole file, and lays out what it prints.
 import unicode
 import ./alignment { Alignment }
-import ./evaluate { AlreadyReported, Scope, has_two_sizes, nothing_was_wrong }
+import ./evaluate { AlreadyReported, Scope, nothing_was_wrong }
 import ./layers { Layers, Measure }
 import ./quantity { Quantity }
 import ./range { Range }
 import ./ratio { Ratio }
 import ./road { max_ticks }
+import ./ruler { has_two_sizes }
 import ./source { Mark, Mistake, Mistakes }
 import ./syntax { Expression, Name, Print, Program }
 import ./units
@@ -44,14 +45,14 @@ fn quantity_row(scope: Scope, print: Print, amount: Quantity) -> Row {
 
   kind = amount.dimension.describe()
   written = print.unit else {
-    usual = scope.alignment.declared.system.usual_unit(amount.dimension)
+    usual = scope.ruler.alignment.declared.system.usual_unit(amount.dimension)
       else fail print.value.mark.mistake(
         "this is {kind}. If that's intended, give its unit with `as`"
       )
     Name { text: usual, mark: print.value.mark }
   }
 
-  unit = scope.unit(written)
+  unit = scope.ruler.unit(written)
   count = amount.measured_in(unit) catch _ {
     fail written.mark.mistake(
       "{written.text} measures {unit.dimension.describe()}, but the value is {kind}"
@@ -64,7 +65,7 @@ fn quantity_row(scope: Scope, print: Print, amount: Quantity) -> Row {
 // Layers are printed by weight, unless `as` gives a unit of volume.
 fn measure_for(scope: Scope, print: Print) -> Measure {
   written = print.unit else return :weight
-  asked = scope.unit(written).dimension
+  asked = scope.ruler.unit(written).dimension
   Measure.all.first_where(measure => measure.dimension() == asked) else fail written.mark.mistake(
     "{written.text} measures {asked.describe()}, but layers are printed as a weight or a volume"
   )
@@ -73,7 +74,7 @@ fn measure_for(scope: Scope, print: Print) -> Measure {
 // Returns no row for a part that covers no road.
 fn part_row(scope: Scope, print: Print, amount: Quantity, covered: Range) -> Row? {
   if covered.spans.is_empty() { return none }
-  Row { ..quantity_row(scope, print, amount), stations: scope.alignment.write_range(covered) }
+  Row { ..quantity_row(scope, print, amount), stations: scope.ruler.alignment.write_range(covered) }
 }
 
 // Returns a row for each material in each piece of road, or else one row of zero.
@@ -90,14 +91,14 @@ fn material_rows(scope: Scope, print: Print, laid: Layers, pieces: [Range]) -> L
       invariant nothing_was_wrong()
 
       part = whole.within(piece)
-      if part_row(scope, print, scope.total(part, measure), part.covered()) is some(row) {
+      if part_row(scope, print, scope.ruler.total(part, measure), part.covered()) is some(row) {
         rows.push(Row { ..row, label: "{print.label}: {material.name}" })
       }
     }
   }
 
   if rows.is_empty() {
-    rows.push(quantity_row(scope, print, scope.total(laid, measure)))
+    rows.push(quantity_row(scope, print, scope.ruler.total(laid, measure)))
   }
 
   rows
@@ -109,11 +110,11 @@ fn schedule_rows(scope: Scope, print: Print, value: Value, step: Expression) -> 
   match value {
     :range(whole) => scope.pieces(whole, step).filter_map(piece => {
       part = whole.within(piece)
-      part_row(scope, print, scope.distance(part.length()), part)
+      part_row(scope, print, scope.ruler.distance(part.length()), part)
     })
     :strip(whole) => scope.pieces(whole.covered(), step).filter_map(piece => {
       part = whole.within(piece)
-      part_row(scope, print, scope.area(part), part.covered())
+      part_row(scope, print, scope.ruler.area(part), part.covered())
     })
     :layers(whole) => material_rows(scope, print, whole, scope.pieces(whole.covered(), step))
     else => fail print.value.mark.mistake(
@@ -128,7 +129,7 @@ fn rows_for(scope: Scope, print: Print) -> List<Row> {
     if print.step is none
         and scope.evaluate(print.value) returns whole
         and whole is not :layers(_) {
-      scope.measures(amount, whole)
+      scope.ruler.measures(amount, whole)
     }
   }
 
@@ -143,10 +144,10 @@ fn rows_for(scope: Scope, print: Print) -> List<Row> {
   row = match value {
     :quantity(amount) => quantity_row(scope, print, amount)
     :range(part) => Row {
-      ..quantity_row(scope, print, scope.distance(part.length())),
-      stations: scope.alignment.write_range(part),
+      ..quantity_row(scope, print, scope.ruler.distance(part.length())),
+      stations: scope.ruler.alignment.write_range(part),
     }
-    :strip(surface) => quantity_row(scope, print, scope.area(surface))
+    :strip(surface) => quantity_row(scope, print, scope.ruler.area(surface))
     :material(mix) => quantity_row(scope, print, mix.as_quantity())
     :layers(laid) => return material_rows(scope, print, laid, [range.between(0, max_ticks)])
     :course(_, _, _) => panic("a depth is followed by `of`")
@@ -158,7 +159,7 @@ fn rows_for(scope: Scope, print: Print) -> List<Row> {
         fail print.value.mark.mistake("a station is printed exactly, with no `as` or `places`")
       }
 
-      (station, qualifiers) = scope.alignment.station_at(position, :ahead).cut(' ')
+      (station, qualifiers) = scope.ruler.alignment.station_at(position, :ahead).cut(' ')
       Row { label: print.label, amount: station, stations: qualifiers else "" }
     }
   }

@@ -5,18 +5,18 @@ part of evaluate
 proof fn lengths_add(scope: Scope, whole: Operand, one: Operand, other: Operand) {
   claim if (whole.value, one.value, other.value) is (:range(c), :range(a), :range(b))
       and c.tick_count() == a.tick_count() + b.tick_count()
-      and scope.quantity_of(whole) returns total
-      and scope.quantity_of(one) returns first
-      and scope.quantity_of(other) returns second {
+      and scope.ruler.quantity_of(whole) returns total
+      and scope.ruler.quantity_of(one) returns first
+      and scope.ruler.quantity_of(other) returns second {
     total.is_sum_of(first, second)
   }
 
   if (whole.value, one.value, other.value) is (:range(c), :range(a), :range(b))
       and c.tick_count() == a.tick_count() + b.tick_count()
-      and scope.quantity_of(whole) returns total
-      and scope.quantity_of(one) returns first
-      and scope.quantity_of(other) returns second {
-    spec tick = tick_top(scope.alignment.declared.system)
+      and scope.ruler.quantity_of(whole) returns total
+      and scope.ruler.quantity_of(one) returns first
+      and scope.ruler.quantity_of(other) returns second {
+    spec tick = tick_top(scope.ruler.alignment.declared.system)
     ratio.sum_by_tops(
       first.amount,
       second.amount,
@@ -35,9 +35,9 @@ proof fn areas_add(scope: Scope, whole: Operand, one: Operand, other: Operand) {
       and a.area() returns a_area
       and b.area() returns b_area
       and c_area.is_sum_of(a_area, b_area)
-      and scope.quantity_of(whole) returns total
-      and scope.quantity_of(one) returns first
-      and scope.quantity_of(other) returns second {
+      and scope.ruler.quantity_of(whole) returns total
+      and scope.ruler.quantity_of(one) returns first
+      and scope.ruler.quantity_of(other) returns second {
     total.is_sum_of(first, second)
   }
 
@@ -46,11 +46,11 @@ proof fn areas_add(scope: Scope, whole: Operand, one: Operand, other: Operand) {
       and a.area() returns a_area
       and b.area() returns b_area
       and c_area.is_sum_of(a_area, b_area)
-      and scope.quantity_of(whole) returns total
-      and scope.quantity_of(one) returns first
-      and scope.quantity_of(other) returns second {
+      and scope.ruler.quantity_of(whole) returns total
+      and scope.ruler.quantity_of(one) returns first
+      and scope.ruler.quantity_of(other) returns second {
     ratio.times_distributes(
-      a_area, b_area, c_area, scope.tick.amount, first.amount, second.amount, total.amount,
+      a_area, b_area, c_area, scope.ruler.tick.amount, first.amount, second.amount, total.amount,
     )
   }
 }
