@@ -1,9 +1,11 @@
 // Works out the value of an expression.
 import ./alignment { Alignment }
+import ./functions
 import ./layers { Layers, Material, Measure }
+import ./laying { is_size }
 import ./quantity { Quantity, QuantityError }
 import ./range { Range, Span, covers }
-import ./ratio { Ratio }
+import ./ratio
 import ./ruler { Ruler, explain, has_two_sizes, tick_bottom, tick_top }
 import ./schedule
 import ./source { Mark, Mistake }
@@ -26,25 +28,6 @@ pub fn Scope.new(take alignment: Alignment) -> Scope {
   claim identical(result.ruler.alignment, alignment), not result.has_faulty_name()
 
   Scope { ruler: Ruler.new(alignment), names: Map() }
-}
-
-// Whether a quantity can be a size, which is a width or a depth.
-spec fn is_size(size: Quantity) -> Bool {
-  size.dimension == quantity.length and size.amount.top() >= 0
-}
-
-// The rules are the same for both, and only the words of their messages differ.
-table Axis | base: Str | taper: Str {
-  width    | "range"   | "a taper"
-  depth    | "strip"   | "a depth that tapers"
-}
-
-fn size_of(operand: Operand, axis: Axis) -> Ratio {
-  claim succeeds == (operand.value is :quantity(given) and is_size(given))
-
-  size = length_of(operand).amount
-  if size.sign() < 0 { fail operand.mark.mistake("a {axis.name} can't be negative") }
-  size
 }
 
 // `a - b` could mean a shorter range, a shifted one or a length, so the file has to say which.
@@ -74,56 +57,6 @@ fn range_between(left: Operand, right: Operand, mark: Mark) -> Range {
   }
 
   range.between(from, to)
-}
-
-fn taper_between(step: Step, left: Operand, right: Operand) -> Value {
-  axis: Axis = if step.pairs_depths { :depth } else { :width }
-  :taper(size_of(left, axis), size_of(right, axis))
-}
-
-// Returns the first and the last size that a `width` gives its range, or a `depth` its strip.
-fn sizes_along(axis: Axis, step: Step, base: Operand, given: Operand) -> (Ratio, Ratio) {
-  :taper(first, last) = given.value else {
-    size = size_of(given, axis)
-    return (size, size)
-  }
-
-  // The taper could carry on through a hole or wait for it, and the two have different areas.
-  if base.value.covered().spans.size > 1 {
-    fail base.mark.mistake(
-      "{axis.taper} needs an unbroken {axis.base}. Taper the whole of it, and then use `except`"
-    )
-  }
-
-  // The taper could be meant for the whole, or for what the cut leaves of it.
-  if step.follows_cut {
-    fail base.mark.mistake(
-      "a taper after a cut could be read two ways: taper first and cut afterward, or put the cut {axis.base} in parentheses to taper what's left"
-    )
-  }
-
-  (first, last)
-}
-
-fn strip_along(step: Step, left: Operand, right: Operand) -> Strip {
-  along = range_of(left)
-  (first, last) = sizes_along(:width, step, left, right)
-  Strip.new(along, first, last)
-}
-
-fn course_on(step: Step, left: Operand, right: Operand) -> Value {
-  surface = strip_of(left)
-  (first, last) = sizes_along(:depth, step, left, right)
-  :course(surface, first, last)
-}
-
-// `of` gives a new layer its material, or picks one material out of layers.
-fn of(left: Operand, right: Operand) -> Layers {
-  match left.value {
-    :course(surface, first, last) => Layers.new(surface, first, last, material_of(right))
-    :layers(all) => all.of(material_of(right))
-    else => fail left.is_not("layers, or a strip with a depth")
-  }
 }
 
 fn within(left: Operand, right: Operand) -> Value {
@@ -322,13 +255,13 @@ fn Scope.apply(self, step: Step, left: Operand, right: Operand) -> Operand {
 
   mark = left.mark.through(right.mark)
   value: Value = match step.operator {
-    :width => :strip(strip_along(step, left, right))
-    :depth => course_on(step, left, right)
-    :of => :layers(of(left, right))
+    :width => :strip(laying.strip_along(step, left, right))
+    :depth => laying.course_on(step, left, right)
+    :of => :layers(laying.of(left, right))
     :within => within(left, right)
     :except => except(left, right)
     :to if left.value is :quantity(_) and right.value is :quantity(_) =>
-      taper_between(step, left, right)
+      laying.taper_between(step, left, right)
     :to => :range(range_between(left, right, mark))
     :plus => @sum(left, right, mark)
     :minus => @difference(left, right, mark)
@@ -386,39 +319,6 @@ pub proof fn a_join_keeps_the_total(scope: Scope, plus: Step, one: Operand, othe
   if scope.apply(plus, one, other) returns both {
     lengths_add(scope, both, one, other)
     areas_add(scope, both, one, other)
-  }
-}
-
-fn Scope.round_up(self, subject: Operand, step: Operand) -> Quantity {
-  claim if @ruler.quantity_of(subject) returns needed and @ruler.quantity_of(step) returns load {
-    succeeds == (needed.dimension == load.dimension and load.amount.top() > 0)
-      and if succeeds {
-        result.dimension == needed.dimension
-          and result.amount.is_rounded_up(needed.amount, load.amount)
-      }
-  }
-
-  amount = @ruler.quantity_of(subject)
-  multiple = @ruler.quantity_of(step)
-  if multiple.dimension != amount.dimension { fail step.is_not(amount.dimension.describe()) }
-  if multiple.amount.sign() <= 0 { fail step.mark.mistake("a step has to be more than zero") }
-  Quantity { ..amount, amount: amount.amount.round_up(multiple.amount) }
-}
-
-fn bounds_of(operand: Operand) -> Span {
-  range_of(operand).bounds()
-    else fail operand.mark.mistake("this range is empty, so it has no ends")
-}
-
-fn Scope.call(self, function: Function, arguments: [Operand]) -> Value {
-  match function {
-    :length => :quantity(@ruler.distance(range_of(arguments[0]).length()))
-    :area => :quantity(@ruler.area(strip_of(arguments[0])))
-    :volume => :quantity(@ruler.total(layers_of(arguments[0]), :volume))
-    :weight => :quantity(@ruler.total(layers_of(arguments[0]), :weight))
-    :start => :place(bounds_of(arguments[0]).from)
-    :end => :place(bounds_of(arguments[0]).to)
-    :round_up => :quantity(@round_up(arguments[0], arguments[1]))
   }
 }
 
@@ -500,7 +400,8 @@ pub fn Scope.evaluate(self, expression: Expression) -> Value {
     :station(place) => :place(@ruler.alignment.resolve(place, expression.mark))
     :name(name) => @look_up(name, expression.mark)
     :negated(inner) => :quantity(@ruler.quantity_of(@operand(inner)).negated())
-    :call(function, arguments) => @call(function, arguments.map(argument => @operand(argument)))
+    :call(function, arguments) =>
+      functions.call(@ruler, function, arguments.map(argument => @operand(argument)))
     :material(name, density) => :material(new_material(name, @operand(density)))
     :chain(first, steps) => {
       var so_far = @operand(first)
