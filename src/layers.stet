@@ -208,20 +208,6 @@ pub fn Layers.within(self, part: Range) -> Layers {
   Layers { slabs }
 }
 
-pub fn Layers.except(self, part: Range) -> Layers {
-  claim every scale: Scale {
-    if @suits(scale) { result.suits(scale) }
-  }
-
-  claim every scale: Scale {
-    every tick: Int {
-      result.filled(tick, scale) == if covers(part.spans, tick) { 0 } else { @filled(tick, scale) }
-    }
-  }
-
-  @within(part.outside())
-}
-
 pub fn Layers.of(self, material: Material) -> Layers {
   claim every scale: Scale {
     if @suits(scale) { result.suits(scale) }
@@ -336,11 +322,11 @@ pub proof fn cutting_keeps_each_material(
 ) {
   claim if whole.of(material).total(measure) returns total
       and whole.within(cut).of(material).total(measure) returns first
-      and whole.except(cut).of(material).total(measure) returns second {
+      and whole.within(cut.outside()).of(material).total(measure) returns second {
     total.is_sum_of(first, second)
   }
 
-  if whole.within(cut) returns inside and whole.except(cut) returns outside {
+  if whole.within(cut) returns inside and whole.within(cut.outside()) returns outside {
     materials_add(whole, inside, outside, material, measure)
   }
 }

@@ -27,7 +27,7 @@ test "the parts of cut layers add up to exactly each material's whole" (
   cut = range.between(spans[2].from, spans[2].to)
   for line, alone in laid {
     inside = both.within(cut).of(mix(line)).total(measure)
-    outside = both.except(cut).of(mix(line)).total(measure)
+    outside = both.within(cut.outside()).of(mix(line)).total(measure)
     expect inside.plus(outside) == alone.total(measure)
   }
 

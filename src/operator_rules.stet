@@ -44,6 +44,16 @@ pub proof fn a_cut_keeps_its_side(ruler: Ruler, step: Step, left: Operand, right
       }
     }
   }
+
+  claim if (left.value, right.value) is (:layers(whole), :range(cut))
+      and apply(ruler, step, left, right) returns made {
+    made.value is :layers(part) and every scale: layers.Scale {
+      every tick: Int {
+        part.filled(tick, scale)
+          == if covers(cut.spans, tick) == is_within { whole.filled(tick, scale) } else { 0 }
+      }
+    }
+  }
 }
 
 // `X within R` and `X except R` add up to X, whether that's a range or a strip.
@@ -221,7 +231,7 @@ pub proof fn layers_stay_layers(ruler: Ruler, step: Step, left: Operand, right: 
     made.value is :layers(laid) and match (step.operator, right.value) {
       (:plus, :layers(more)) => identical(laid, whole.plus(more))
       (:within, :range(cut)) => identical(laid, whole.within(cut))
-      (:except, :range(cut)) => identical(laid, whole.except(cut))
+      (:except, :range(cut)) => identical(laid, whole.within(cut.outside()))
       else => step.operator is :of
     }
   }

@@ -7,7 +7,7 @@ import ./ratio
 import ./ruler { Ruler, explain, tick_bottom, tick_top }
 import ./source { Mark }
 import ./strip { Strip }
-import ./syntax { Step }
+import ./syntax { Operator, Step }
 import ./value { Operand, Value, layers_of, length_of, place_of, range_of }
 
 part operator_rules, proofs/operators
@@ -18,8 +18,7 @@ pub fn apply(ruler: Ruler, step: Step, left: Operand, right: Operand) -> Operand
     :width => :strip(laying.strip_along(step, left, right))
     :depth => laying.course_on(step, left, right)
     :of => :layers(laying.of(left, right))
-    :within => within(left, right)
-    :except => except(left, right)
+    :within | :except => kept_by(step.operator, left, right)
     :to if left.value is :quantity(_) and right.value is :quantity(_) =>
       laying.taper_between(step, left, right)
     :to => :range(range_between(left, right, mark))
@@ -44,22 +43,11 @@ fn range_between(left: Operand, right: Operand, mark: Mark) -> Range {
   range.between(from, to)
 }
 
-fn within(left: Operand, right: Operand) -> Value {
-  match left.value {
-    :range(whole) => :range(whole.within(range_of(right)))
-    :strip(whole) => :strip(whole.within(range_of(right)))
-    :layers(whole) => :layers(whole.within(range_of(right)))
-    else => fail left.is_not("a range or a strip")
-  }
-}
-
-fn except(left: Operand, right: Operand) -> Value {
-  match left.value {
-    :range(whole) => :range(whole.except(range_of(right)))
-    :strip(whole) => :strip(whole.except(range_of(right)))
-    :layers(whole) => :layers(whole.except(range_of(right)))
-    else => fail left.is_not("a range or a strip")
-  }
+// To leave a range out is to keep what's within the rest of the road.
+fn kept_by(operator: Operator, left: Operand, right: Operand) -> Value {
+  if not left.value.lies_along_road() { fail left.is_not("a range or a strip") }
+  part = range_of(right)
+  left.value.within(if operator is :except { part.outside() } else { part })
 }
 
 fn sum(ruler: Ruler, left: Operand, right: Operand, mark: Mark) -> Value {

@@ -158,20 +158,6 @@ pub fn Strip.within(self, part: Range) -> Strip {
   Strip { pieces }
 }
 
-pub fn Strip.except(self, part: Range) -> Strip {
-  claim every scale: Scale {
-    if @suits(scale) { result.suits(scale) }
-  }
-
-  claim every scale: Scale {
-    every tick: Int {
-      result.paved(tick, scale) == if covers(part.spans, tick) { 0 } else { @paved(tick, scale) }
-    }
-  }
-
-  @within(part.outside())
-}
-
 // Returns the road that the strip lies along, even where it has no width.
 pub fn Strip.covered(self) -> Range {
   claim every tick: Int {
@@ -241,7 +227,7 @@ pub fn Strip.area(self) -> Ratio {
 // A strip's parts inside and outside any range have exactly the area of the whole.
 pub proof fn cutting_keeps_the_area(whole: Strip, cut: Range) {
   claim if whole.within(cut) returns inside
-      and whole.except(cut) returns outside
+      and whole.within(cut.outside()) returns outside
       and whole.area() returns total
       and inside.area() returns first
       and outside.area() returns second {
@@ -249,7 +235,7 @@ pub proof fn cutting_keeps_the_area(whole: Strip, cut: Range) {
   }
 
   if whole.within(cut) returns inside
-      and whole.except(cut) returns outside
+      and whole.within(cut.outside()) returns outside
       and whole.area() returns total
       and inside.area() returns first
       and outside.area() returns second {

@@ -10,7 +10,7 @@ test "the parts of a cut strip add up to exactly the whole" (
   whole =
     Strip.new(range.between(taper_span.from, taper_span.to), fraction(first, 7), fraction(last, 3))
   part = range.between(cut.from, cut.to)
-  expect whole.within(part).area().plus(whole.except(part).area()) == whole.area()
+  expect whole.within(part).area().plus(whole.within(part.outside()).area()) == whole.area()
 }
 
 test "a taper over the longest road is a triangle" {
@@ -23,6 +23,6 @@ test "a strip covers the road that's left of its pieces, whatever their widths" 
   lane = Strip.new(range.between(5, 9), ratio.whole(0), ratio.whole(0))
   shoulder = Strip.new(range.between(0, 6), ratio.whole(1), ratio.whole(2))
   expect lane.plus(shoulder).covered() == range.between(0, 9)
-  expect lane.plus(shoulder.except(range.between(3, 9))).covered().spans
+  expect lane.plus(shoulder.within(range.between(3, 9).outside())).covered().spans
     == [Span { from: 0, to: 3 }, Span { from: 5, to: 9 }]
 }

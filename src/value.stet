@@ -46,6 +46,17 @@ pub fn Value.covered(self) -> Range {
   }
 }
 
+pub fn Value.within(self, part: Range) -> Value {
+  require @lies_along_road()
+
+  match self {
+    :range(whole) => :range(whole.within(part))
+    :strip(whole) => :strip(whole.within(part))
+    :layers(whole) => :layers(whole.within(part))
+    else => panic("it lies along the road")
+  }
+}
+
 // A value, and the part of the line that it came from.
 pub data Operand { value: Value, mark: Mark }
 
