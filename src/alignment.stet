@@ -205,23 +205,32 @@ fn Alignment.allowed_by(self, place: QualifiedStation) -> Allowed {
   }
 }
 
-// Writes a station with the qualifiers that tell it from the other places that share its number.
-pub fn Alignment.write(self, marker: Marker) -> Text {
+// A station as it's written: its number, and the qualifiers that tell it from the other places that
+// share that number.
+pub data Spelling { number: Text, qualifiers: List<Text> }
+
+Spelling is Shown {
+  fn text(self) -> Text {
+    if @qualifiers.is_empty() { @number } else { "{@number} {@qualifiers.join(" ")}" }
+  }
+}
+
+fn Alignment.spell(self, marker: Marker) -> Spelling {
   sharing = @road.stretches_with(marker.station, @road.anywhere())
-  var text = @declared.first.notation.write(marker.station)
+  var qualifiers = List<Text>()
   if sharing.any(other => other < marker.stretch) {
-    text.add(" after {@breaks[marker.stretch - 1].name.text}")
+    qualifiers.push("after {@breaks[marker.stretch - 1].name.text}")
   }
 
   if sharing.any(other => other > marker.stretch) {
-    text.add(" before {@breaks[marker.stretch].name.text}")
+    qualifiers.push("before {@breaks[marker.stretch].name.text}")
   }
 
-  text
+  Spelling { number: @declared.first.notation.write(marker.station), qualifiers }
 }
 
-pub fn Alignment.station_at(self, position: Position, side: Side) -> Text {
-  @write(@road.marker_at(position, side))
+pub fn Alignment.station_at(self, position: Position, side: Side) -> Spelling {
+  @spell(@road.marker_at(position, side))
 }
 
 pub fn Alignment.write_span(self, span: Span) -> Text {
@@ -233,7 +242,7 @@ pub fn Alignment.write_range(self, part: Range) -> Text {
 }
 
 fn Alignment.spellings(self, station: Station, stretches: [Size]) -> Text {
-  stretches.map(stretch => "`{@write(Marker { stretch, station })}`").join(" or ")
+  stretches.map(stretch => "`{@spell(Marker { stretch, station })}`").join(" or ")
 }
 
 fn break_note(jump: BreakLine) -> Note {

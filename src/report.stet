@@ -6,7 +6,7 @@ import ./layers { Layers, Measure }
 import ./quantity { Quantity }
 import ./range { Range }
 import ./ratio { Ratio }
-import ./road { max_ticks }
+import ./road { Position, max_ticks }
 import ./ruler { has_two_sizes }
 import ./source { Mark, Mistake, Mistakes }
 import ./syntax { Expression, Name, Print, Program }
@@ -60,6 +60,15 @@ fn quantity_row(scope: Scope, print: Print, amount: Quantity) -> Row {
   }
 
   Row { label: print.label, amount: count.to_fixed(places), unit: written.text }
+}
+
+fn station_row(scope: Scope, print: Print, position: Position) -> Row {
+  if print.unit is not none or print.places is not none {
+    fail print.value.mark.mistake("a station is printed exactly, with no `as` or `places`")
+  }
+
+  station = scope.ruler.alignment.station_at(position, :ahead)
+  Row { label: print.label, amount: station.number, stations: station.qualifiers.join(" ") }
 }
 
 // Layers are printed by weight, unless `as` gives a unit of volume.
@@ -154,14 +163,7 @@ fn rows_for(scope: Scope, print: Print) -> List<Row> {
     :taper(_, _) => fail print.value.mark.mistake(
       "these widths need a range, as in `1+00 to 2+00 width 0 ft to 12 ft`"
     )
-    :place(position) => {
-      if print.unit is not none or print.places is not none {
-        fail print.value.mark.mistake("a station is printed exactly, with no `as` or `places`")
-      }
-
-      (station, qualifiers) = scope.ruler.alignment.station_at(position, :ahead).cut(' ')
-      Row { label: print.label, amount: station, stations: qualifiers else "" }
-    }
+    :place(position) => station_row(scope, print, position)
   }
 
   [row]
