@@ -209,10 +209,10 @@ fn Alignment.allowed_by(self, place: QualifiedStation) -> Allowed {
 // share that number.
 pub data Spelling { number: Text, qualifiers: List<Text> }
 
-Spelling is Shown {
-  fn text(self) -> Text {
-    if @qualifiers.is_empty() { @number } else { "{@number} {@qualifiers.join(" ")}" }
-  }
+fn Spelling.text(take self) -> Text {
+  var text = take @number
+  for qualifier in @qualifiers { text.add(" {qualifier}") }
+  text
 }
 
 fn Alignment.spell(self, marker: Marker) -> Spelling {
@@ -234,7 +234,7 @@ pub fn Alignment.station_at(self, position: Position, side: Side) -> Spelling {
 }
 
 pub fn Alignment.write_span(self, span: Span) -> Text {
-  "{@station_at(span.from, :ahead)} to {@station_at(span.to, :back)}"
+  "{@station_at(span.from, :ahead).text()} to {@station_at(span.to, :back).text()}"
 }
 
 pub fn Alignment.write_range(self, part: Range) -> Text {
@@ -242,7 +242,7 @@ pub fn Alignment.write_range(self, part: Range) -> Text {
 }
 
 fn Alignment.spellings(self, station: Station, stretches: [Size]) -> Text {
-  stretches.map(stretch => "`{@spell(Marker { stretch, station })}`").join(" or ")
+  stretches.map(stretch => "`{@spell(Marker { stretch, station }).text()}`").join(" or ")
 }
 
 fn break_note(jump: BreakLine) -> Note {

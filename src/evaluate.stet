@@ -4,13 +4,11 @@ import ./functions
 import ./layers { Material }
 import ./operators
 import ./quantity { Quantity }
-import ./range { Range }
 import ./ruler { Ruler, has_two_sizes }
-import ./schedule
 import ./source { Mark, Mistake }
 import ./syntax { Expression, Name, Step }
 import ./units
-import ./value { Operand, Value, length_of }
+import ./value { Operand, Value }
 
 // The value is none if the definition had a mistake.
 data Definition { value: Value?, mark: Mark }
@@ -55,7 +53,7 @@ fn Scope.look_up(self, name: Str, mark: Mark) -> Value {
   definition.value else fail AlreadyReported {}
 }
 
-fn Scope.operand(self, expression: Expression) -> Operand {
+pub fn Scope.operand(self, expression: Expression) -> Operand {
   claim if succeeds { nothing_was_wrong() }
   claim if fails AlreadyReported(_) { @has_faulty_name() }
   claim before units.compound(unit) { not has_two_sizes(@ruler.alignment.declared.system, unit) }
@@ -116,23 +114,6 @@ pub fn Scope.evaluate(self, expression: Expression) -> Value {
 
       so_far.value
     }
-  }
-}
-
-// Returns the pieces that `every STEP` cuts from the first point of a range to its last.
-pub fn Scope.pieces(self, covered: Range, step: Expression) -> List<Range> {
-  claim if succeeds { nothing_was_wrong() }
-
-  length = length_of(@operand(step))
-  if length.amount.sign() <= 0 {
-    fail step.mark.mistake("a schedule's length has to be more than zero")
-  }
-
-  whole = covered.bounds() else return []
-  schedule.pieces(whole, length.amount.over(@ruler.tick.amount)) catch _ {
-    fail step.mark.mistake(
-      "a schedule is at most {schedule.max_steps.with_commas()} lengths long, and {@ruler.alignment.write_span(whole)} is more"
-    )
   }
 }
 

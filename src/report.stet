@@ -6,18 +6,19 @@ import ./layers { Layers, Measure }
 import ./quantity { Quantity }
 import ./range { Range }
 import ./ratio { Ratio }
-import ./road { Position, max_ticks }
-import ./ruler { has_two_sizes }
+import ./road { Position }
+import ./ruler { Ruler, has_two_sizes }
+import ./schedule
 import ./source { Mark, Mistake, Mistakes }
-import ./syntax { Expression, Name, Print, Program }
+import ./syntax { Name, Print, Program }
 import ./units
-import ./value { Value }
+import ./value { Operand, Value, length_of }
 
 const usual_places = 2
 
 data Row { label: Text, amount: Text, unit: Text = "", stations: Text = "" }
 
-fn quantity_row(scope: Scope, print: Print, amount: Quantity) -> Row {
+fn quantity_row(ruler: Ruler, print: Print, amount: Quantity) -> Row {
   claim if succeeds { Mark.mistake never called }
 
   // Before it's rounded, the number times the unit that's printed beside it is exactly the
@@ -43,97 +44,133 @@ fn quantity_row(scope: Scope, print: Print, amount: Quantity) -> Row {
     return Row { label: print.label, amount: amount.amount.to_fixed(places) }
   }
 
-  kind = amount.dimension.describe()
   written = print.unit else {
-    usual = scope.ruler.alignment.declared.system.usual_unit(amount.dimension)
+    usual = ruler.alignment.declared.system.usual_unit(amount.dimension)
       else fail print.value.mark.mistake(
-        "this is {kind}. If that's intended, give its unit with `as`"
+        "this is {amount.dimension.describe()}. If that's intended, give its unit with `as`"
       )
     Name { text: usual, mark: print.value.mark }
   }
 
-  unit = scope.ruler.unit(written)
+  unit = ruler.unit(written)
   count = amount.measured_in(unit) catch _ {
     fail written.mark.mistake(
-      "{written.text} measures {unit.dimension.describe()}, but the value is {kind}"
+      "{written.text} measures {unit.dimension.describe()}, but the value is {amount.dimension.describe()}"
     )
   }
 
   Row { label: print.label, amount: count.to_fixed(places), unit: written.text }
 }
 
-fn station_row(scope: Scope, print: Print, position: Position) -> Row {
+fn station_row(ruler: Ruler, print: Print, position: Position) -> Row {
   if print.unit is not none or print.places is not none {
     fail print.value.mark.mistake("a station is printed exactly, with no `as` or `places`")
   }
 
-  station = scope.ruler.alignment.station_at(position, :ahead)
+  station = ruler.alignment.station_at(position, :ahead)
   Row { label: print.label, amount: station.number, stations: station.qualifiers.join(" ") }
 }
 
-// Layers are printed by weight, unless `as` gives a unit of volume.
-fn measure_for(scope: Scope, print: Print) -> Measure {
-  written = print.unit else return :weight
-  asked = scope.ruler.unit(written).dimension
+// Layers are printed by weight, unless `as` gives a unit of volume. No other value has a choice, so
+// its measure is never used.
+fn measure_for(ruler: Ruler, print: Print, whole: Value) -> Measure {
+  (:layers(_), some(written)) = (whole, print.unit) else return :weight
+  asked = ruler.unit(written).dimension
   Measure.all.first_where(measure => measure.dimension() == asked) else fail written.mark.mistake(
     "{written.text} measures {asked.describe()}, but layers are printed as a weight or a volume"
   )
 }
 
-// Returns no row for a part that covers no road.
-fn part_row(scope: Scope, print: Print, amount: Quantity, covered: Range) -> Row? {
-  if covered.spans.is_empty() { return none }
-  Row { ..quantity_row(scope, print, amount), stations: scope.ruler.alignment.write_range(covered) }
-}
-
-// Returns a row for each material in each piece of road, or else one row of zero.
-fn material_rows(scope: Scope, print: Print, laid: Layers, pieces: [Range]) -> List<Row> {
+// Returns the pieces of road that `every` cuts a value into. There are none if there's no schedule,
+// or if the value covers no road, and it's then printed whole.
+fn pieces_for(scope: Scope, print: Print, whole: Value) -> List<Range> {
   claim if succeeds { nothing_was_wrong() }
 
-  measure = measure_for(scope, print)
+  step = print.step else return []
+  if not whole.lies_along_road() {
+    fail print.value.mark.mistake(
+      "a schedule takes a range, a strip or layers, but this is {whole.describe()}"
+    )
+  }
+
+  length = length_of(scope.operand(step))
+  if length.amount.sign() <= 0 {
+    fail step.mark.mistake("a schedule's length has to be more than zero")
+  }
+
+  ends = whole.covered().bounds() else return []
+  schedule.pieces(ends, length.amount.over(scope.ruler.tick.amount)) catch _ {
+    fail step.mark.mistake(
+      "a schedule is at most {schedule.max_steps.with_commas()} lengths long, and {scope.ruler.alignment.write_span(ends)} is more"
+    )
+  }
+}
+
+fn amount_row(ruler: Ruler, print: Print, printed: Operand, measure: Measure) -> Row {
+  amount = if printed.value is :layers(laid) {
+    ruler.total(laid, measure)
+  } else {
+    ruler.quantity_of(printed)
+  }
+
+  quantity_row(ruler, print, amount)
+}
+
+// Returns a row that shows its stations, or none for a part that covers no road.
+fn part_row(ruler: Ruler, print: Print, part: Operand, measure: Measure) -> Row? {
+  covered = part.value.covered()
+  if covered.spans.is_empty() { return none }
+  Row { ..amount_row(ruler, print, part, measure), stations: ruler.alignment.write_range(covered) }
+}
+
+// Returns the rows of a value's part in each piece, or with no pieces, of the whole value.
+fn part_rows(
+  ruler: Ruler,
+  print: Print,
+  whole: Operand,
+  pieces: [Range],
+  measure: Measure,
+) -> List<Row> {
+  claim if succeeds { nothing_was_wrong() }
+
+  if pieces.is_empty() {
+    row = part_row(ruler, print, whole, measure) else return []
+    return [row]
+  }
+
+  pieces.filter_map(piece => {
+    part_row(ruler, print, Operand { value: whole.value.within(piece), mark: whole.mark }, measure)
+  })
+}
+
+fn material_rows(
+  ruler: Ruler,
+  print: Print,
+  laid: Layers,
+  pieces: [Range],
+  measure: Measure,
+) -> List<Row> {
+  claim if succeeds { nothing_was_wrong() }
+
   var rows = List<Row>()
   for material in laid.materials() {
     invariant nothing_was_wrong()
 
-    whole = laid.of(material)
-    for piece in pieces {
-      invariant nothing_was_wrong()
-
-      part = whole.within(piece)
-      if part_row(scope, print, scope.ruler.total(part, measure), part.covered()) is some(row) {
-        rows.push(Row { ..row, label: "{print.label}: {material.name}" })
-      }
+    whole = Operand { value: :layers(laid.of(material)), mark: print.value.mark }
+    for row in part_rows(ruler, print, whole, pieces, measure) {
+      rows.push(Row { ..row, label: "{print.label}: {material.name}" })
     }
-  }
-
-  if rows.is_empty() {
-    rows.push(quantity_row(scope, print, scope.ruler.total(laid, measure)))
   }
 
   rows
 }
 
-fn schedule_rows(scope: Scope, print: Print, value: Value, step: Expression) -> List<Row> {
-  claim if succeeds { nothing_was_wrong() }
-
-  match value {
-    :range(whole) => scope.pieces(whole, step).filter_map(piece => {
-      part = whole.within(piece)
-      part_row(scope, print, scope.ruler.distance(part.length()), part)
-    })
-    :strip(whole) => scope.pieces(whole.covered(), step).filter_map(piece => {
-      part = whole.within(piece)
-      part_row(scope, print, scope.ruler.area(part), part.covered())
-    })
-    :layers(whole) => material_rows(scope, print, whole, scope.pieces(whole.covered(), step))
-    else => fail print.value.mark.mistake(
-      "a schedule takes a range, a strip or layers, but this is {value.describe()}"
-    )
-  }
-}
-
 fn rows_for(scope: Scope, print: Print) -> List<Row> {
   claim if succeeds { nothing_was_wrong() }
+  claim before units.compound(unit) {
+    not has_two_sizes(scope.ruler.alignment.declared.system, unit)
+  }
+
   claim before quantity_row(_, _, amount) {
     if print.step is none
         and scope.evaluate(print.value) returns whole
@@ -142,31 +179,29 @@ fn rows_for(scope: Scope, print: Print) -> List<Row> {
     }
   }
 
-  value = scope.evaluate(print.value)
-  if print.step is some(step) {
-    rows = schedule_rows(scope, print, value, step)
-
-    // A value that covers no road has no pieces, and prints as it would with no schedule.
-    if not rows.is_empty() { return rows }
-  }
-
-  row = match value {
-    :quantity(amount) => quantity_row(scope, print, amount)
-    :range(part) => Row {
-      ..quantity_row(scope, print, scope.ruler.distance(part.length())),
-      stations: scope.ruler.alignment.write_range(part),
-    }
-    :strip(surface) => quantity_row(scope, print, scope.ruler.area(surface))
-    :material(mix) => quantity_row(scope, print, mix.as_quantity())
-    :layers(laid) => return material_rows(scope, print, laid, [range.between(0, max_ticks)])
+  ruler = scope.ruler
+  whole = Operand { value: scope.evaluate(print.value), mark: print.value.mark }
+  pieces = pieces_for(scope, print, whole.value)
+  measure = measure_for(ruler, print, whole.value)
+  rows: List<Row> = match whole.value {
+    :place(position) => [station_row(ruler, print, position)]
+    :range(_) => part_rows(ruler, print, whole, pieces, measure)
+    :strip(_) if not pieces.is_empty() => part_rows(ruler, print, whole, pieces, measure)
+    :layers(laid) => material_rows(ruler, print, laid, pieces, measure)
+    :quantity(_) | :material(_) | :strip(_) => []
     :course(_, _, _) => panic("a depth is followed by `of`")
-    :taper(_, _) => fail print.value.mark.mistake(
-      "these widths need a range, as in `1+00 to 2+00 width 0 ft to 12 ft`"
-    )
-    :place(position) => station_row(scope, print, position)
+    :taper(_, _) =>
+      fail whole.mark.mistake("these widths need a range, as in `1+00 to 2+00 width 0 ft to 12 ft`")
   }
 
-  [row]
+  // What has no stations to show, even for want of any road, has one row for its amount.
+  if rows.is_empty() { [amount_row(ruler, print, whole, measure)] } else { rows }
+}
+
+fn laid_out(take rows: List<Row>) -> Text {
+  var cells = List<List<Text>>()
+  for row in take rows { cells.push([row.label, row.amount, row.unit, row.stations]) }
+  unicode.format_table(cells, [:left, :right])
 }
 
 fn alignment_of(program: Program) -> Alignment {
@@ -221,8 +256,5 @@ pub fn run(lines: [Text]) -> Text {
   }
 
   if not found.is_empty() { fail Mistakes { found } }
-  unicode.format_table(rows.map(one => [one.label, one.amount, one.unit, one.stations]), [
-    :left,
-    :right,
-  ])
+  laid_out(rows)
 }
