@@ -200,6 +200,22 @@ test "the README's example" with scenarios {
   })
 }
 
+test "the README's mistake" with scenarios {
+  with_tool(() => {
+    write_file("examples/route9.road", example.utf8_lossy().replace("= 27+00", "= 13+50"))
+    expected = """
+      examples/route9.road:9:16: error: station 13+50 doesn't exist: it falls in the gap of break creek
+          9 | let flare    = 13+50 to 29+00 after mill width 0 ft to 12 ft
+            |                ^^^^^
+      examples/route9.road:3:1: note: break creek jumps forward from 12+00 to 15+00
+          3 | break creek: 12+00 back = 15+00 ahead   # skips 300 ft of stations
+            | ^^^^^^^^^^^^^^^^^^^^^^^^^^^^^^^^^^^^^
+      """
+    expect run_command("examples/route9.road")
+      == CommandResult { exit_code: 1, stderr: "{expected}\n" }
+  })
+}
+
 const layered_example: [u8] = embed "../examples/overlay.road"
 
 test "the README's job with two materials and a schedule" with scenarios {
