@@ -1,4 +1,4 @@
-// What each operator does with its two operands. What's proved of that is in operator_rules.stet.
+// What each operator does with its two operands. The rules for `apply` are in operator_rules.stet.
 import ./layers { Layers }
 import ./laying { is_size }
 import ./quantity { Quantity, QuantityError }
